@@ -1,0 +1,22 @@
+# Notes
+
+## Open questions about the spec
+- **Which way is the camera's tilt measured?** It's taken as the angle that the tracker would give
+  to a run straight up the comb, as read off a plumb line, and it's subtracted from every run. A
+  camera that looks at the comb from above or from one side isn't corrected for.
+- **What is an outlier?** The spec gives no limit. It's taken as more than 45° from both ends of the
+  line that the dance lies along.
+- **Which way does a dance point if as many runs go one way as the other?** Nothing in the input
+  tells a return run from a waggle run, so all of its runs are rejected, and it gets no bearing.
+- **What form does a calibration take?** It's taken as two or more points, each a duration and a
+  distance, joined by straight lines.
+
+## Rules that must always hold
+1. Every run in my file appears exactly once: with its dance, or in the rejected list with a reason.
+2. A dance has a bearing if it has three or more accepted runs, and never if it has fewer.
+3. A printed bearing is a whole number from 0 to 359, with the nearest of sixteen compass points.
+4. A run straight up the comb points to where the sun was when that run was filmed, and a run to the
+   right of up points that far clockwise from it.
+5. A return run or an outlier is never averaged in, to the bearing or to the distance.
+6. I'm never sent the wrong way by a toss-up between two directions, or by the order of my rows.
+7. I'm never given a negative distance, or one from outside my calibration without being told.
