@@ -1,0 +1,51 @@
+// Directions on the ground, and how they're shown.
+import vectors { Vec2 }
+import extra/space
+
+// A unit vector whose x is north and whose y is east. That makes extra/space's positive angles
+// clockwise on a map, as bearings are.
+pub type Direction = Vec2<F64>
+
+// Whole degrees clockwise from true north.
+pub type Bearing = Int where 0 <= it <= 359
+
+// The angles are in half degrees, since the points are 22.5° apart.
+pub table Point | label: Str | half_degrees: Int {
+  n             | "N"        | 0
+  nne           | "NNE"      | 45
+  ne            | "NE"       | 90
+  ene           | "ENE"      | 135
+  e             | "E"        | 180
+  ese           | "ESE"      | 225
+  se            | "SE"       | 270
+  sse           | "SSE"      | 315
+  s             | "S"        | 360
+  ssw           | "SSW"      | 405
+  sw            | "SW"       | 450
+  wsw           | "WSW"      | 495
+  w             | "W"        | 540
+  wnw           | "WNW"      | 585
+  nw            | "NW"       | 630
+  nnw           | "NNW"      | 675
+}
+
+// Rounds to the nearest degree. It wraps after rounding, so that 359.7° is 0 and not 360.
+pub fn bearing_of(direction: Direction) -> Bearing {
+  degrees = space.angle_of(direction).to_degrees().round_half_ceiling()
+  whole = degrees.to_int() else panic("a direction is finite")
+  whole.floor_mod(360)
+}
+
+// How far a point is from a bearing, by the shorter way around.
+spec fn half_degrees_between(bearing: Int, point: Point) -> Int {
+  apart = (2 * bearing - point.half_degrees).abs()
+  min(apart, 720 - apart)
+}
+
+pub fn nearest_point(bearing: Bearing) -> Point {
+  claim every other: Point {
+    other == result or half_degrees_between(bearing, result) < half_degrees_between(bearing, other)
+  }
+
+  Point.all[(bearing * 16 + 180) / 360 % 16]
+}
