@@ -1,0 +1,99 @@
+fn directions_of(angles: [Int]) -> List<Direction> {
+  angles.map(angle => space.direction_from_degrees(F64(angle)))
+}
+
+fn fits(angles: [Int]) -> List<Fit>? {
+  directions = directions_of(angles)
+  heading = try find_heading(directions)
+  directions.map(direction => fit(direction, heading))
+}
+
+// One letter for each run: Agrees, Reversed or Outlier.
+fn verdicts(angles: [Int]) -> Text {
+  found = fits(angles) else return "undecided"
+  found.map(verdict => verdict.name.first_bytes(1).upper_ascii()).join("")
+}
+
+fn mean_bearing(angles: [Int]) -> Int? { compass.bearing_of(try mean(directions_of(angles))) }
+
+test "the mean goes the short way around" {
+  expect mean_bearing([350, 10]) == 0
+  expect mean_bearing([340, 350, 0]) == 350
+  expect mean_bearing([170, -170]) == 180
+}
+
+test "there's no mean of nothing, or of directions that cancel" {
+  expect mean_bearing([]) is none
+  expect mean_bearing([10, 190]) is none
+  expect mean_bearing([1, 121, 241]) is none
+}
+
+test "return runs and outliers are told apart, wherever they come" {
+  expect verdicts([40, 44, 222, 38, 130]) == "AARAO"
+  expect verdicts([222, 130, 40, 44, 38]) == "ROAAA"
+  expect verdicts([355, 175, 5, 185, 0, 180, 2]) == "ARARARA"
+}
+
+test "runs that alternate to each side of the line all agree" {
+  expect verdicts([-30, 30, -30, 30]) == "AAAA"
+}
+
+test "a run at exactly the tolerance is on the line, however the dance is turned" {
+  turn = each(0..360)
+  expect verdicts([0, 0, 0, 45, -45, 135, -135].map(angle => angle + turn)) == "AAAAARR"
+  expect verdicts([0, 0, 0, 0, 0, 46, -46, 134, -134].map(angle => angle + turn)) == "AAAAAOOOO"
+}
+
+test "a toss-up has no heading" {
+  turn = each(0..360)
+  expect verdicts([0, 2, 4, 180, 182, 184].map(angle => angle + turn)) == "undecided"
+  expect verdicts([0, 0, 0, 90, 90, 90].map(angle => angle + turn)) == "undecided"
+  expect verdicts([0, 0, 0, 60, 60, 60, 120, 120, 120].map(angle => angle + turn)) == "undecided"
+}
+
+test "outliers that line up don't beat a larger group" {
+  expect verdicts([0, 0, 0, 0, 90, 90, 90, 270, 270]) == "undecided"
+}
+
+test "a lone run agrees with itself" { expect verdicts([77]) == "A" }
+
+type Angle = Int where 0 <= it < 360
+
+test "turning, mirroring or reordering a dance changes no verdict" (
+  angles: List<Angle>,
+  turn: Angle,
+) {
+  expect fits(angles.map(angle => angle + turn)) == fits(angles)
+  expect fits(angles.map(angle => -angle)) == fits(angles)
+  expect fits(angles.reversed()).map(found => found.reversed()) == fits(angles)
+}
+
+test "no two runs that agree are more than a right angle apart" (angles: List<Angle>) {
+  found = fits(angles) else return
+  for i, a in angles {
+    for j, b in angles {
+      apart = min((a - b).abs(), 360 - (a - b).abs())
+      if found[i] == :agrees and found[j] == :agrees { expect apart <= 90 }
+    }
+  }
+}
+
+type Wobble = Int where -15 <= it <= 15
+
+test "a dance is found among fewer return runs and a stray one" (
+  truth: Angle,
+  pairs: List<(Wobble, Wobble)>,
+  more: [Wobble; 3],
+  stray: Wobble,
+) {
+  waggles = pairs.map(pair => truth + pair.0) + more.map(wobble => truth + wobble)
+  returns = pairs.map(pair => truth + 180 + pair.1)
+  expect verdicts(returns + [truth + 90 + stray] + waggles)
+    == "R".repeat(returns.size) + "O" + "A".repeat(waggles.size)
+}
+
+test "the spread is the typical angle from the center" {
+  north = space.direction_from_degrees(0.0)
+  expect spread(directions_of([350, 10]), north).to_fixed(6) == "10.000000"
+  expect spread(directions_of([0, 0, 0, 20]), north).to_fixed(6) == "10.000000"
+}
