@@ -1,0 +1,55 @@
+const header = "dance,time,angle,duration\n"
+const midsummer_noon = Moment.from_seconds(1_782_043_200)  // 2026-06-21T12:00:00Z
+
+fn reading_of(row: Str) -> Reading { parse("{header}{row}")[0].reading }
+
+fn measured(angle: Angle, duration: Seconds) -> Reading {
+  :measured(Measurement { filmed: midsummer_noon, angle, duration })
+}
+
+test "a row becomes a run" {
+  expect parse("{header}a,2026-06-21T12:00:00Z,-40.5,1.25\n")
+    == [Run { line: 2, dance: "a", reading: measured(-40.5, 1.25) }]
+}
+
+test "columns are found by name, as a spreadsheet saves them" {
+  text =
+    "\u{feff}Duration, Angle ,bee,TIME,dance\r\n2, 10 ,7, 2026-06-21 14:00:00+02:00,\"a, b\"\r\n"
+  expect parse(text) == [Run { line: 2, dance: "a, b", reading: measured(10.0, 2.0) }]
+}
+
+test "empty rows aren't runs, but they count as lines" {
+  expect parse("{header}\n,,,\n \nx\n\"y\nz\",,,\nw").map(run => run.line) == [5, 6, 8]
+}
+
+test "a time needs its offset, since a guess would move the sun" {
+  timestamp = each("2026-06-21T12:00:00", "12:00:00", "2026-02-30T12:00:00Z", "")
+  expect reading_of("a,{timestamp},0,1") == :unreadable(:bad_time)
+}
+
+test "an angle is a number, of at most one turn" {
+  expect reading_of("a,2026-06-21T12:00:00Z,360,1") == measured(360.0, 1.0)
+  expect reading_of("a,2026-06-21T12:00:00Z,-360,1") == measured(-360.0, 1.0)
+  angle = each("", "NaN", "inf", "1e999", "-999", "360.1", "up")
+  expect reading_of("a,2026-06-21T12:00:00Z,{angle},1") == :unreadable(:bad_angle)
+}
+
+test "a duration is a number above 0" {
+  duration = each("", "NaN", "inf", "0", "-1", "1s")
+  expect reading_of("a,2026-06-21T12:00:00Z,0,{duration}") == :unreadable(:bad_duration)
+}
+
+test "a row without a trustworthy name belongs to no dance" {
+  expect parse("{header} ,2026-06-21T12:00:00Z,0,1\na,2026-06-21T12:00:00Z,0,1,5\na,0") == [
+    Run { line: 2, dance: "", reading: :unreadable(:no_dance) },
+    Run { line: 3, dance: "", reading: :unreadable(:wrong_cell_count) },
+    Run { line: 4, dance: "", reading: :unreadable(:wrong_cell_count) },
+  ]
+}
+
+test "a bad header or broken quoting fails the whole file" {
+  expect parse("") fails HeaderError.missing_column("dance")
+  expect parse("dance,time,angle\n") fails HeaderError.missing_column("duration")
+  expect parse("dance,time,angle,duration,Angle\n") fails HeaderError.repeated_column("angle")
+  expect parse("{header}\"a,b\nc") fails csv.ParseError { line: 2, kind: :unclosed_quote }
+}
