@@ -1,0 +1,101 @@
+// Turns runs on the comb into directions on the ground, and sorts them into dances and rejections.
+import extra/space
+import ./compass { Bearing, Direction }
+import ./consensus
+import ./runs { Angle, Measurement, Problem, Run, Seconds }
+import ./sun
+
+pub const min_runs_for_bearing = 3
+
+// `tilt` is the angle that the tracker gives to a run straight up the comb.
+pub data Setup { hive: sun.Location, tilt: Angle }
+
+// A run, with the direction on the ground that it points in.
+pub data AimedRun { line: Int, direction: Direction, duration: Seconds }
+
+pub type Dance { pub readonly name: Text, pub readonly accepted: List<AimedRun> }
+
+// `spread` is in degrees.
+pub data Course { bearing: Bearing, spread: F64 }
+
+// A run that could be read keeps its own bearing, so that the user can see where it pointed.
+pub type Reason = unreadable(Problem) | reversed(Bearing) | outlier(Bearing) | undecided(Bearing)
+
+pub data Rejection { line: Int, dance: Text, reason: Reason }
+
+// The dances are in the order that they first appear, and the rejections are in order of line.
+pub data Decoded { dances: List<Dance>, rejected: List<Rejection> }
+
+// Up on the comb stands for the sun, and clockwise from up is clockwise from the sun.
+fn aim(line: Int, measurement: Measurement, setup: Setup) -> AimedRun {
+  position = sun.position(setup.hive, measurement.filmed)
+  from_vertical = space.direction_from_degrees(measurement.angle - setup.tilt)
+  AimedRun {
+    line,
+    direction: position.azimuth.rotate(from_vertical),
+    duration: measurement.duration,
+  }
+}
+
+fn reason_to_reject(direction: Direction, heading: Direction?) -> Reason? {
+  bearing = compass.bearing_of(direction)
+  agreed = heading else return :undecided(bearing)
+  match consensus.fit(direction, agreed) {
+    :agrees => none
+    :reversed => :reversed(bearing)
+    :outlier => :outlier(bearing)
+  }
+}
+
+// Makes a dance of the runs that agree, and adds the others to `rejected`.
+fn sift(name: Str, candidates: [AimedRun], edit rejected: List<Rejection>) -> Dance {
+  heading = consensus.find_heading(candidates.map(run => run.direction))
+  var accepted = List<AimedRun>()
+  for run in candidates {
+    match reason_to_reject(run.direction, heading) {
+      some(reason) => rejected.push(Rejection { line: run.line, dance: name, reason })
+      none => accepted.push(run)
+    }
+  }
+
+  Dance { name, accepted }
+}
+
+pub fn decode(input: [Run], setup: Setup) -> Decoded {
+  var by_dance = Map<Text, List<AimedRun>>(), rejected = List<Rejection>()
+  for run in input {
+    match run.reading {
+      :measured(measurement) => {
+        by_dance.get_or_insert(run.dance, []).push(aim(run.line, measurement, setup))
+      }
+      :unreadable(problem) => {
+        rejected.push(Rejection { line: run.line, dance: run.dance, reason: :unreadable(problem) })
+
+        // A dance is reported even if none of its runs can be read.
+        if not run.dance.is_empty() { _ = by_dance.get_or_insert(run.dance, []) }
+      }
+    }
+  }
+
+  var dances = List<Dance>()
+  for name, candidates in by_dance { dances.push(sift(name, candidates, edit rejected)) }
+  rejected.sort_by(rejection => rejection.line)
+  Decoded { dances, rejected }
+}
+
+pub fn Dance.course(self) -> Course? {
+  claim (result is none) == (@accepted.size < 3)
+
+  if @accepted.size < min_runs_for_bearing { return none }
+  directions = @accepted.map(run => run.direction)
+  mean = consensus.mean(directions) else panic("runs that agree can't cancel out")
+  Course { bearing: compass.bearing_of(mean), spread: consensus.spread(directions, mean) }
+}
+
+// Returns none if no run was accepted.
+pub fn Dance.mean_duration(self) -> F64? {
+  // Unlike a sum, a running mean can't overflow, and is exact when the durations are all the same.
+  var mean: F64 = (try @accepted.first()).duration
+  for index, run in @accepted { mean += (run.duration - mean) / F64(index + 1) }
+  mean
+}

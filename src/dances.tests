@@ -1,0 +1,94 @@
+// On this day the equation of time is nearly 0, so at noon the sun is due south of Greenwich.
+const noon = Moment.from_seconds(1_781_352_000)  // 2026-06-13T12:00:00Z
+const greenwich = Setup { hive: sun.Location { latitude: 51.5, longitude: 0.0 }, tilt: 0.0 }
+
+fn run_of(
+  line: Int,
+  dance: Str,
+  angle: Angle,
+  duration: Seconds = 1.0,
+  filmed: Moment = noon,
+) -> Run {
+  Run { line, dance, reading: :measured(Measurement { filmed, angle, duration }) }
+}
+
+fn one_dance(angles: [Angle], setup: Setup = greenwich) -> Decoded {
+  var input = List<Run>()
+  for index, angle in angles { input.push(run_of(index + 1, "a", angle)) }
+  decode(input, setup)
+}
+
+fn Dance.lines(self) -> List<Int> { @accepted.map(run => run.line) }
+fn Dance.bearing(self) -> Bearing? { @course()?.bearing }
+
+test "up is toward the sun, and right is clockwise from it" {
+  expect one_dance([0.0, 0.0, 0.0]).dances[0].bearing() == 180
+  expect one_dance([80.0, 90.0, 100.0]).dances[0].bearing() == 270
+  expect one_dance([-90.0, 270.0, -90.0]).dances[0].bearing() == 90
+  expect one_dance([170.0, 180.0, -170.0]).dances[0].bearing() == 0
+}
+
+test "a run along the plumb line points to the sun, however the camera is tilted" (tilt: Angle) {
+  expect one_dance([tilt, tilt, tilt], Setup { ..greenwich, tilt }).dances[0].bearing() == 180
+}
+
+test "each run is turned by the sun at its own time" {
+  // Three hours from noon, the sun is 68° from south.
+  input = [
+    run_of(1, "a", 68.0, filmed: noon - 3h),
+    run_of(2, "a", 0.0),
+    run_of(3, "a", -68.0, filmed: noon + 3h),
+  ]
+
+  course = decode(input, greenwich).dances[0].course() else panic("all three are accepted")
+  expect course.bearing == 180 and course.spread < 1.0
+}
+
+test "rejected runs count toward neither the bearing nor the duration" {
+  input = [
+    run_of(1, "a", 215.0, 9.0),
+    run_of(2, "a", 20.0, 1.0),
+    run_of(3, "a", 30.0, 2.0),
+    run_of(4, "a", 115.0, 9.0),
+    run_of(5, "a", 40.0, 6.0),
+  ]
+
+  decoded = decode(input, greenwich)
+  expect decoded.dances[0].bearing() == 210 and decoded.dances[0].mean_duration() == 3.0
+  expect decoded.rejected == [
+    Rejection { line: 1, dance: "a", reason: :reversed(35) },
+    Rejection { line: 4, dance: "a", reason: :outlier(295) },
+  ]
+}
+
+test "it takes three accepted runs to give a bearing, and not just three runs" {
+  dance = one_dance([10.0, 12.0, 190.0]).dances[0]
+  expect dance.lines() == [1, 2] and dance.bearing() is none and dance.mean_duration() == 1.0
+}
+
+test "in a toss-up every run is rejected" {
+  decoded = one_dance([0.0, 0.0, 0.0, 180.0, 180.0, 180.0])
+  expect decoded.dances[0].bearing() is none and decoded.dances[0].mean_duration() is none
+  expect decoded.rejected.count(rejection => rejection.reason is :undecided(_)) == 6
+}
+
+test "dances can be interleaved, and one with no readable run is still reported" {
+  input = [
+    run_of(1, "b", 0.0),
+    Run { line: 2, dance: "c", reading: :unreadable(:bad_time) },
+    run_of(3, "a", 180.0),
+    Run { line: 4, dance: "", reading: :unreadable(:no_dance) },
+    run_of(5, "b", 0.0),
+  ]
+
+  decoded = decode(input, greenwich)
+  expect decoded.dances.map(dance => "{dance.name} {dance.lines()}")
+    == ["b [1, 5]", "c []", "a [3]"]
+  expect decoded.rejected.map(rejection => rejection.line) == [2, 4]
+}
+
+test "the mean of any durations lies among them" (durations: [Seconds; 3]) {
+  dance = decode(durations.map(duration => run_of(1, "a", 0.0, duration)), greenwich).dances[0]
+  mean = dance.mean_duration() else panic("they all agree")
+  expect durations.any(duration => duration <= mean) and durations.any(duration => duration >= mean)
+}
