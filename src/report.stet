@@ -1,0 +1,76 @@
+// Lays out the decoded dances as text. All of it goes through `format_table`, which keeps a dance's
+// name from breaking a row or controlling the terminal.
+import unicode
+import ./compass { Bearing }
+import ./dances { Dance, Decoded, Reason, Rejection }
+
+const blank = "-"
+
+fn bearing_text(bearing: Bearing) -> Text { "{bearing}° {compass.nearest_point(bearing).label}" }
+
+fn reason_text(reason: Reason) -> Text {
+  match reason {
+    :unreadable(problem) => "unreadable: {problem.message}"
+    :reversed(bearing) => "reversed: points {bearing_text(bearing)}, opposite to its dance"
+    :outlier(bearing) => "outlier: points {bearing_text(bearing)}, off its dance's line"
+    :undecided(bearing) => "undecided: points {bearing_text(bearing)}, and no direction leads"
+  }
+}
+
+fn or_blank(text: Str) -> Text {
+  if text.is_empty() { blank } else { text }
+}
+
+fn dance_row(dance: Dance) -> List<Text> {
+  course = dance.course()
+  [
+    dance.name,
+    course.map(found => bearing_text(found.bearing)) else blank,
+    course.map(found => "{found.spread.to_fixed(0)}°") else blank,
+    dance.mean_duration().map(seconds => "{seconds.to_fixed(2)} s") else blank,
+    "{dance.accepted.size}",
+    or_blank(dance.accepted.map(run => "{run.line}").join(" ")),
+  ]
+}
+
+fn rejection_row(rejection: Rejection) -> List<Text> {
+  ["{rejection.line}", or_blank(rejection.dance), reason_text(rejection.reason)]
+}
+
+// A section with no rows is left out.
+fn section(
+  title: Str,
+  take header: List<Text>,
+  alignments: [unicode.Align],
+  take rows: List<List<Text>>,
+) -> Text {
+  if rows.is_empty() { return "" }
+  rows.insert(0, header)
+  "{title}\n{unicode.format_table(rows, alignments)}\n"
+}
+
+fn summary(decoded: Decoded) -> Text {
+  accepted = decoded.dances.sum(dance => dance.accepted.size)
+  rejected = decoded.rejected.size
+  runs = (accepted + rejected).with_noun("run", "runs")
+  groups = decoded.dances.size.with_noun("dance", "dances")
+  "{runs} in {groups}: {accepted.with_commas()} accepted, {rejected.with_commas()} rejected\n"
+}
+
+pub fn render(decoded: Decoded) -> Text {
+  dance_section = section(
+    "Dances",
+    ["dance", "bearing", "spread", "duration", "runs", "lines"],
+    [:left, :left, :right, :right, :right],
+    decoded.dances.map(dance_row),
+  )
+
+  rejected_section = section(
+    "Rejected runs",
+    ["line", "dance", "reason"],
+    [:right],
+    decoded.rejected.map(rejection_row),
+  )
+
+  dance_section + rejected_section + summary(decoded)
+}
