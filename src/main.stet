@@ -3,6 +3,7 @@ import cli
 import csv
 import io
 import system
+import ./calibration { Calibration }
 import ./dances
 import ./report
 import ./runs
@@ -14,17 +15,19 @@ import ./sun
 // 2026-06-21T14:05:09+02:00), angle (degrees clockwise from the top of the picture) and duration
 // (seconds).
 data Options {
-  file: cli.FileOrDash?,     // the runs, which are otherwise read from standard input
-  latitude: sun.Latitude,    // of the hive, negative if south
-  longitude: sun.Longitude,  // of the hive, negative if west
-  tilt: runs.Angle = 0.0,    // of the camera: the angle of a run that goes straight up the comb
+  file: cli.FileOrDash?,      // the runs, which are otherwise read from standard input
+  latitude: sun.Latitude,     // of the hive, negative if south
+  longitude: sun.Longitude,   // of the hive, negative if west
+  tilt: runs.Angle = 0.0,     // of the camera: the angle of a run that goes straight up the comb
+  calibration: Calibration?,  // SECONDS=METERS for known flights, as in 0.4=100,1.7=1000
 }
 
 Options is cli.Cli {
   file as "FILE",
   latitude as "--latitude DEGREES",
   longitude as "--longitude DEGREES",
-  tilt as "--tilt DEGREES"
+  tilt as "--tilt DEGREES",
+  calibration as "--calibration POINTS"
 }
 
 table Exit        | code: u8 {
@@ -60,7 +63,7 @@ fn main() -> u8 {
 
   hive = sun.Location { latitude: options.latitude, longitude: options.longitude }
   decoded = dances.decode(input, dances.Setup { hive, tilt: options.tilt })
-  io.with_stdout(add => add(report.render(decoded))) catch e {
+  io.with_stdout(add => add(report.render(decoded, options.calibration))) catch e {
     return complain(:output_lost, "the output is incomplete: {e}")
   }
 

@@ -20,10 +20,15 @@ const sample = """
 
 const sample_report = """
   Dances
-  dance  bearing   spread  duration  runs  lines
-  a      210° SSW      8°    1.20 s     3  2 5 7
-  b      -              -    3.25 s     2  4 8
-  c      -              -         -     0  -
+  dance  bearing   spread  duration  distance  runs  lines
+  a      210° SSW      8°    1.20 s         -     3  2 5 7
+  b      -              -    3.25 s         -     2  4 8
+  c      -              -         -         -     0  -
+
+  Notes
+  dance  note
+  b      no bearing: fewer than 3 runs were accepted
+  c      no bearing: fewer than 3 runs were accepted
 
   Rejected runs
   line  dance  reason
@@ -66,11 +71,26 @@ test "the tilt and the location turn the bearing" with scenarios {
   })
 }
 
+test "a calibration gives distances, and says when it's been stretched" with scenarios {
+  with_tool(() => {
+    output = run_command("runs.csv {greenwich} --calibration 1=500,2=1500").stdout
+    expect output.contains("1.20 s     700 m") and output.contains("3.25 s   ~2750 m")
+    expect output.contains("b      rough distance") and not output.contains("a      rough")
+
+    too_short = run_command("runs.csv {greenwich} --calibration 3=500,4=1500").stdout
+    expect too_short.contains("1.20 s         -") and too_short.contains("a      no distance")
+  })
+}
+
 test "unreadable runs are listed, and the exit code says so" with scenarios {
   stdout = """
     Dances
-    dance  bearing  spread  duration  runs  lines
-    a      -             -         -     0  -
+    dance  bearing  spread  duration  distance  runs  lines
+    a      -             -         -         -     0  -
+
+    Notes
+    dance  note
+    a      no bearing: fewer than 3 runs were accepted
 
     Rejected runs
     line  dance  reason
@@ -117,6 +137,7 @@ test "a missing or impossible option is refused" with scenarios {
     "--latitude 0 --longitude -181",
     "--latitude NaN --longitude 0",
     "--latitude 0 --longitude 0 --tilt 400",
+    "--latitude 0 --longitude 0 --calibration 1=100",
   )
 
   with_tool(() => {

@@ -1,6 +1,7 @@
 // Lays out the decoded dances as text. All of it goes through `format_table`, which keeps a dance's
 // name from breaking a row or controlling the terminal.
 import unicode
+import ./calibration { Calibration, Distance }
 import ./compass { Bearing }
 import ./dances { Dance, Decoded, Reason, Rejection }
 
@@ -21,16 +22,49 @@ fn or_blank(text: Str) -> Text {
   if text.is_empty() { blank } else { text }
 }
 
-fn dance_row(dance: Dance) -> List<Text> {
+fn distance_text(distance: Distance) -> Text {
+  match distance {
+    :calibrated(meters) => "{meters.to_fixed(0)} m"
+    :extrapolated(meters) => "~{meters.to_fixed(0)} m"
+    :unknown => blank
+  }
+}
+
+fn distance_of(dance: Dance, calibration: Calibration?) -> Distance? {
+  (try calibration).distance(try dance.mean_duration())
+}
+
+fn dance_row(dance: Dance, calibration: Calibration?) -> List<Text> {
   course = dance.course()
   [
     dance.name,
     course.map(found => bearing_text(found.bearing)) else blank,
     course.map(found => "{found.spread.to_fixed(0)}°") else blank,
     dance.mean_duration().map(seconds => "{seconds.to_fixed(2)} s") else blank,
+    distance_of(dance, calibration).map(distance_text) else blank,
     "{dance.accepted.size}",
     or_blank(dance.accepted.map(run => "{run.line}").join(" ")),
   ]
+}
+
+// Explains what's missing from a dance's row, or shouldn't be trusted.
+fn notes(dance: Dance, calibration: Calibration?) -> List<Text> {
+  var found = List<Text>()
+  if dance.course() is none {
+    found.push("no bearing: fewer than {dances.min_runs_for_bearing} runs were accepted")
+  }
+
+  match distance_of(dance, calibration) {
+    some(:extrapolated(_)) => found.push("rough distance: the duration is outside the calibration")
+    some(:unknown) => found.push("no distance: the duration is too far outside the calibration")
+    some(:calibrated(_)) | none => {}
+  }
+
+  found
+}
+
+fn note_rows(dance: Dance, calibration: Calibration?) -> List<List<Text>> {
+  notes(dance, calibration).map(note => [dance.name, note])
 }
 
 fn rejection_row(rejection: Rejection) -> List<Text> {
@@ -57,12 +91,19 @@ fn summary(decoded: Decoded) -> Text {
   "{runs} in {groups}: {accepted.with_commas()} accepted, {rejected.with_commas()} rejected\n"
 }
 
-pub fn render(decoded: Decoded) -> Text {
+pub fn render(decoded: Decoded, calibration: Calibration?) -> Text {
   dance_section = section(
     "Dances",
-    ["dance", "bearing", "spread", "duration", "runs", "lines"],
-    [:left, :left, :right, :right, :right],
-    decoded.dances.map(dance_row),
+    ["dance", "bearing", "spread", "duration", "distance", "runs", "lines"],
+    [:left, :left, :right, :right, :right, :right],
+    decoded.dances.map(dance => dance_row(dance, calibration)),
+  )
+
+  note_section = section(
+    "Notes",
+    ["dance", "note"],
+    [],
+    decoded.dances.flat_map(dance => note_rows(dance, calibration)),
   )
 
   rejected_section = section(
@@ -72,5 +113,5 @@ pub fn render(decoded: Decoded) -> Text {
     decoded.rejected.map(rejection_row),
   )
 
-  dance_section + rejected_section + summary(decoded)
+  dance_section + note_section + rejected_section + summary(decoded)
 }
