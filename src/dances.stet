@@ -11,7 +11,7 @@ pub const min_runs_for_bearing = 3
 pub data Setup { hive: sun.Location, tilt: Angle }
 
 // A run, with the direction on the ground that it points in.
-pub data AimedRun { line: Int, direction: Direction, duration: Seconds }
+pub data AimedRun { line: Int, direction: Direction, duration: Seconds, sun: sun.Position }
 
 pub type Dance { pub readonly name: Text, pub readonly accepted: List<AimedRun> }
 
@@ -34,6 +34,7 @@ fn aim(line: Int, measurement: Measurement, setup: Setup) -> AimedRun {
     line,
     direction: position.azimuth.rotate(from_vertical),
     duration: measurement.duration,
+    sun: position,
   }
 }
 

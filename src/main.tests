@@ -82,6 +82,17 @@ test "a calibration gives distances, and says when it's been stretched" with sce
   })
 }
 
+test "a sun that's down or overhead gets a note, and the bearing is still given" with scenarios {
+  with_tool(() => {
+    night = run_command("runs.csv --latitude 51.5 --longitude 180").stdout
+    expect night.contains("a      30° NNE ") and night.contains("a      the sun was down")
+
+    tropics = run_command("runs.csv --latitude 27 --longitude 0").stdout
+    expect tropics.contains("a      210° SSW ")
+    expect tropics.contains("a      the sun was nearly overhead")
+  })
+}
+
 test "unreadable runs are listed, and the exit code says so" with scenarios {
   stdout = """
     Dances

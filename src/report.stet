@@ -54,6 +54,14 @@ fn notes(dance: Dance, calibration: Calibration?) -> List<Text> {
     found.push("no bearing: fewer than {dances.min_runs_for_bearing} runs were accepted")
   }
 
+  if dance.accepted.any(run => run.sun.has_set()) {
+    found.push("the sun was down: check the times' offsets and the hive's location")
+  }
+
+  if dance.accepted.any(run => run.sun.is_nearly_overhead()) {
+    found.push("the sun was nearly overhead, so its azimuth is unreliable")
+  }
+
   match distance_of(dance, calibration) {
     some(:extrapolated(_)) => found.push("rough distance: the duration is outside the calibration")
     some(:unknown) => found.push("no distance: the duration is too far outside the calibration")

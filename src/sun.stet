@@ -13,6 +13,12 @@ pub data Location { latitude: Latitude, longitude: Longitude }
 // The elevation leaves out refraction, which doesn't change the azimuth.
 pub data Position { azimuth: Direction, elevation: F64 }
 
+// Refraction and the sun's width keep it in sight until its center is 0.833° below the horizon.
+pub fn Position.has_set(self) -> Bool { @elevation < -0.833 }
+
+// This high up, a clock that's one minute out can move the azimuth by 3° or more.
+pub fn Position.is_nearly_overhead(self) -> Bool { @elevation > 85.0 }
+
 const j2000 = Moment.from_seconds(946_728_000)  // Noon UTC on January 1, 2000.
 const days_per_century = 36_525.0
 
