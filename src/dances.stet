@@ -26,6 +26,16 @@ pub data Rejection { line: Int, dance: Text, reason: Reason }
 // The dances are in the order that they first appear, and the rejections are in order of line.
 pub data Decoded { dances: List<Dance>, rejected: List<Rejection> }
 
+spec fn times_aimed(aimed: [AimedRun], line: Int) -> Int { aimed.count(run => run.line == line) }
+
+spec fn times_rejected(rejected: [Rejection], line: Int) -> Int {
+  rejected.count(rejection => rejection.line == line)
+}
+
+spec fn times_accepted(dances: [Dance], line: Int) -> Int {
+  dances.sum(dance => times_aimed(dance.accepted, line))
+}
+
 // Up on the comb stands for the sun, and clockwise from up is clockwise from the sun.
 fn aim(line: Int, measurement: Measurement, setup: Setup) -> AimedRun {
   position = sun.position(setup.hive, measurement.filmed)
@@ -50,6 +60,11 @@ fn reason_to_reject(direction: Direction, heading: Direction?) -> Reason? {
 
 // Makes a dance of the runs that agree, and adds the others to `rejected`.
 fn sift(name: Str, candidates: [AimedRun], edit rejected: List<Rejection>) -> Dance {
+  claim every line: Int {
+    times_aimed(result.accepted, line) + times_rejected(rejected, line)
+      == times_aimed(candidates, line) + times_rejected(old rejected, line)
+  }
+
   heading = consensus.find_heading(candidates.map(run => run.direction))
   var accepted = List<AimedRun>()
   for run in candidates {
@@ -63,8 +78,20 @@ fn sift(name: Str, candidates: [AimedRun], edit rejected: List<Rejection>) -> Da
 }
 
 pub fn decode(input: [Run], setup: Setup) -> Decoded {
+  // No run is lost, repeated or made up.
+  claim every line: Int {
+    times_accepted(result.dances, line) + times_rejected(result.rejected, line)
+      == input.count(run => run.line == line)
+  }
+
   var by_dance = Map<Text, List<AimedRun>>(), rejected = List<Rejection>()
-  for run in input {
+  for at, run in input {
+    invariant every line: Int {
+      by_dance.entry_list().sum(group => times_aimed(group.value, line))
+          + times_rejected(rejected, line)
+        == input[..at].count(other => other.line == line)
+    }
+
     match run.reading {
       :measured(measurement) => {
         by_dance.get_or_insert(run.dance, []).push(aim(run.line, measurement, setup))
@@ -79,7 +106,18 @@ pub fn decode(input: [Run], setup: Setup) -> Decoded {
   }
 
   var dances = List<Dance>()
-  for name, candidates in by_dance { dances.push(sift(name, candidates, edit rejected)) }
+  groups = by_dance.entry_list()
+  for at, group in groups {
+    invariant every line: Int {
+      times_accepted(dances, line)
+          + times_rejected(rejected, line)
+          + groups[at..].sum(other => times_aimed(other.value, line))
+        == input.count(run => run.line == line)
+    }
+
+    dances.push(sift(group.key, group.value, edit rejected))
+  }
+
   rejected.sort_by(rejection => rejection.line)
   Decoded { dances, rejected }
 }
