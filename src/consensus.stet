@@ -38,7 +38,7 @@ fn axis(directions: [Direction]) -> Direction? {
   space.direction(space.angle_of(doubled) / 2.0)
 }
 
-fn count_fitting(directions: [Direction], heading: Direction, wanted: Fit) -> Int {
+pub fn count_fitting(directions: [Direction], heading: Direction, wanted: Fit) -> Int {
   directions.count(direction => fit(direction, heading) == wanted)
 }
 
@@ -52,6 +52,10 @@ fn has_most_support(directions: [Direction], heading: Direction) -> Bool {
 // with it wouldn't outnumber the reversed ones, and also the outliers, as the choice would be a
 // guess.
 pub fn find_heading(directions: [Direction]) -> Direction? {
+  claim if result is some(heading) {
+    count_fitting(directions, heading, :agrees) > count_fitting(directions, heading, :reversed)
+  }
+
   line = try axis(directions)
   for heading in [line, line.scale(-1.0)] {
     if has_most_support(directions, heading) { return heading }

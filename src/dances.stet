@@ -36,6 +36,10 @@ spec fn times_accepted(dances: [Dance], line: Int) -> Int {
   dances.sum(dance => times_aimed(dance.accepted, line))
 }
 
+spec fn count_reversed(rejected: [Rejection]) -> Int {
+  rejected.count(rejection => rejection.reason is :reversed(_))
+}
+
 // Up on the comb stands for the sun, and clockwise from up is clockwise from the sun.
 fn aim(line: Int, measurement: Measurement, setup: Setup) -> AimedRun {
   position = sun.position(setup.hive, measurement.filmed)
@@ -65,9 +69,21 @@ fn sift(name: Str, candidates: [AimedRun], edit rejected: List<Rejection>) -> Da
       == times_aimed(candidates, line) + times_rejected(old rejected, line)
   }
 
-  heading = consensus.find_heading(candidates.map(run => run.direction))
+  // A minority never sets the direction.
+  claim result.accepted.is_empty()
+    or result.accepted.size > count_reversed(rejected) - count_reversed(old rejected)
+
+  directions = candidates.map(run => run.direction)
+  heading = consensus.find_heading(directions)
   var accepted = List<AimedRun>()
-  for run in candidates {
+  for at, run in candidates {
+    invariant match heading {
+      some(agreed) => accepted.size == consensus.count_fitting(directions[..at], agreed, :agrees)
+        and count_reversed(rejected) - count_reversed(old rejected)
+          == consensus.count_fitting(directions[..at], agreed, :reversed)
+      none => accepted.is_empty()
+    }
+
     match reason_to_reject(run.direction, heading) {
       some(reason) => rejected.push(Rejection { line: run.line, dance: name, reason })
       none => accepted.push(run)
