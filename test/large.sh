@@ -1,0 +1,20 @@
+#!/bin/sh
+# Decodes a million runs: half of them in dances of ten, and half in one huge dance.
+set -eu
+
+# In each ten runs, seven point 30° right of the noon sun, two are reversed and one is an outlier.
+awk 'BEGIN {
+  split("20 40 210 25 35 120 30 205 28 32", angles, " ")
+  print "dance,time,angle,duration"
+  for (run = 0; run < 1000000; run++) {
+    dance = run < 500000 ? "d" int(run / 10) : "huge"
+    print dance ",2026-06-13T12:00:00Z," angles[run % 10 + 1] ",1.5"
+  }
+}' > runs.csv
+
+"$PROGRAM" runs.csv --latitude 51.5 --longitude 0 --calibration 1=500,2=1500 > out
+
+test "$(tail -n 1 out)" = "1,000,000 runs in 50,001 dances: 700,000 accepted, 300,000 rejected"
+test "$(grep -c '210° SSW .* 1.50 s  *1000 m' out)" = 50001
+test "$(grep -c 'reversed:' out)" = 200000
+test "$(grep -c 'outlier:' out)" = 100000
