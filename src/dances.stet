@@ -13,7 +13,11 @@ pub data Setup { hive: sun.Location, tilt: Angle }
 // A run, with the direction on the ground that it points in.
 pub data AimedRun { line: Int, direction: Direction, duration: Seconds, sun: sun.Position }
 
-pub type Dance { pub readonly name: Text, pub readonly accepted: List<AimedRun> }
+pub type Dance {
+  pub readonly name: Text,
+  pub readonly accepted: List<AimedRun>,
+  readable_runs: Size,  // Whether accepted or not.
+}
 
 // `spread` is in degrees.
 pub data Course { bearing: Bearing, spread: F64 }
@@ -90,7 +94,7 @@ fn sift(name: Str, candidates: [AimedRun], edit rejected: List<Rejection>) -> Da
     }
   }
 
-  Dance { name, accepted }
+  Dance { name, accepted, readable_runs: candidates.size }
 }
 
 pub fn decode(input: [Run], setup: Setup) -> Decoded {
@@ -146,6 +150,9 @@ pub fn Dance.course(self) -> Course? {
   mean = consensus.mean(directions) else panic("runs that agree can't cancel out")
   Course { bearing: compass.bearing_of(mean), spread: consensus.spread(directions, mean) }
 }
+
+// Among scattered runs, a few can agree by chance.
+pub fn Dance.has_majority(self) -> Bool { 2 * @accepted.size > @readable_runs }
 
 // Returns none if no run was accepted.
 pub fn Dance.mean_duration(self) -> F64? {

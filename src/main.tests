@@ -82,6 +82,13 @@ test "a calibration gives distances, and says when it's been stretched" with sce
   })
 }
 
+test "a bearing that only half of the runs support is called weak" with scenarios {
+  with_tool(() => {
+    output = run_command(greenwich, input: "{sample}\na,{noon},205,1").stdout
+    expect output.contains("a      210° SSW ") and output.contains("a      weak bearing")
+  })
+}
+
 test "a sun that's down or overhead gets a note, and the bearing is still given" with scenarios {
   with_tool(() => {
     night = run_command("runs.csv --latitude 51.5 --longitude 180").stdout

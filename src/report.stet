@@ -52,6 +52,8 @@ fn notes(dance: Dance, calibration: Calibration?) -> List<Text> {
   var found = List<Text>()
   if dance.course() is none {
     found.push("no bearing: fewer than {dances.min_runs_for_bearing} runs were accepted")
+  } else if not dance.has_majority() {
+    found.push("weak bearing: half or more of the runs disagree with it")
   }
 
   if dance.accepted.any(run => run.sun.has_set()) {
