@@ -20,3 +20,19 @@
 5. A return run or an outlier is never averaged in, to the bearing or to the distance.
 6. I'm never sent the wrong way by a toss-up between two directions, or by the order of my rows.
 7. I'm never given a negative distance, or one from outside my calibration without being told.
+
+## Other rules that a user would notice
+- A row with a bad value, no dance name or the wrong number of cells is rejected as `unreadable`,
+  and the other rows are still decoded. A time with no offset from UTC is a bad value, and so is a
+  duration of 0.
+- Broken quoting, a missing or repeated column, or text that isn't UTF-8 refuses the whole file.
+- Cells are separated by commas, and spaces around them are dropped. Headings may be in any case,
+  and other columns are ignored. A row with nothing in it isn't a run.
+- Rows with the same dance name are one dance, however far apart they are in the file or in time.
+  Two identical rows are two runs.
+- Dances are listed in the order that they first appear, and rejected runs in order of line.
+- A dance with one or two accepted runs still gets a duration and a distance.
+- A calibration's points may come in any order, but a longer duration must mean a longer distance.
+  Where extending it gives less than 0 m, the dance has a note and no distance.
+- A dance gets a note, and keeps its bearing, if an accepted run was filmed with the sun down or
+  more than 85° high, or if half or more of its readable runs were rejected.
