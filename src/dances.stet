@@ -73,7 +73,7 @@ fn sift(name: Str, candidates: [AimedRun], edit rejected: List<Rejection>) -> Da
       == times_aimed(candidates, line) + times_rejected(old rejected, line)
   }
 
-  // A minority never sets the direction.
+  // A dance never points away from more runs than it follows.
   claim result.accepted.is_empty()
     or result.accepted.size > count_reversed(rejected) - count_reversed(old rejected)
 
