@@ -1,5 +1,7 @@
-// Decides which of a dance's runs agree with each other, and averages them.
-import vectors { Vec2 }
+// Decides which of a dance's runs agree with each other, and averages them. Its sums are exact,
+// because a plain sum's rounding depends on the order of the runs.
+import math
+import vectors { vec2 }
 import extra/space
 import ./compass { Direction }
 
@@ -25,8 +27,11 @@ pub fn fit(direction: Direction, heading: Direction) -> Fit {
 
 // Returns the circular mean, or none if there are no directions or they cancel out.
 pub fn mean(directions: [Direction]) -> Direction? {
-  var total = Vec2.zero<F64>()
-  for direction in directions { total += direction }
+  total = vec2(
+    math.exact_sum(directions.map(direction => direction.x)),
+    math.exact_sum(directions.map(direction => direction.y)),
+  )
+
   if total.length() <= negligible * F64(directions.size) { return none }
   total.normalize()
 }
@@ -68,7 +73,6 @@ pub fn find_heading(directions: [Direction]) -> Direction? {
 pub fn spread(directions: [Direction], center: Direction) -> F64 {
   require not directions.is_empty()
 
-  var squares = 0.0
-  for direction in directions { squares += degrees_between(center, direction).powi(2) }
-  (squares / F64(directions.size)).sqrt()
+  squares = directions.map(direction => degrees_between(center, direction).powi(2))
+  (math.exact_sum(squares) / F64(directions.size)).sqrt()
 }

@@ -68,6 +68,15 @@ test "turning, mirroring or reordering a dance changes no verdict" (
   expect fits(angles.reversed()).map(found => found.reversed()) == fits(angles)
 }
 
+test "reordering a dance changes no bit of its heading, mean or spread" (angles: List<Angle>) {
+  directions = directions_of(angles)
+  reordered = directions_of(angles.sorted())
+  expect find_heading(reordered) == find_heading(directions)
+  expect mean(reordered) == mean(directions)
+  center = mean(directions) else return
+  expect spread(reordered, center) == spread(directions, center)
+}
+
 test "no two runs that agree are more than a right angle apart" (angles: List<Angle>) {
   found = fits(angles) else return
   for i, a in angles {

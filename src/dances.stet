@@ -1,4 +1,5 @@
 // Turns runs on the comb into directions on the ground, and sorts them into dances and rejections.
+import math
 import extra/space
 import ./compass { Bearing, Direction }
 import ./consensus
@@ -156,8 +157,11 @@ pub fn Dance.has_majority(self) -> Bool { 2 * @accepted.size > @readable_runs }
 
 // Returns none if no run was accepted.
 pub fn Dance.mean_duration(self) -> F64? {
-  // Unlike a sum, a running mean can't overflow, and is exact when the durations are all the same.
-  var mean: F64 = (try @accepted.first()).duration
-  for index, run in @accepted { mean += (run.duration - mean) / F64(index + 1) }
-  mean
+  durations = @accepted.map(run => F64(run.duration))
+  shortest = try durations.min()
+  longest = try durations.max()
+
+  // Dividing first keeps the sum from overflowing, and an exact sum is the same in any order.
+  shares = durations.map(duration => duration / F64(durations.size))
+  math.exact_sum(shares).clamp(shortest, longest)
 }

@@ -1,3 +1,5 @@
+import random
+
 // On this day the equation of time is nearly 0, so at noon the sun is due south of Greenwich.
 const noon = Moment.from_seconds(1_781_352_000)  // 2026-06-13T12:00:00Z
 const greenwich = Setup { hive: sun.Location { latitude: 51.5, longitude: 0.0 }, tilt: 0.0 }
@@ -91,4 +93,22 @@ test "the mean of any durations lies among them" (durations: [Seconds; 3]) {
   dance = decode(durations.map(duration => run_of(1, "a", 0.0, duration)), greenwich).dances[0]
   mean = dance.mean_duration() else panic("they all agree")
   expect durations.any(duration => duration <= mean) and durations.any(duration => duration >= mean)
+}
+
+// A difference in the last bit shows in the report only now and then, when a figure is rounded.
+test "the order of the runs changes no bit of a dance's figures" (
+  draws: List<(u16, u16)>,
+  seed: u64,
+) {
+  input = draws.map(((angle, duration)) => {
+    run_of(1, "a", F64(angle % 900) / 10.0, F64(duration % 500 + 1) / 100.0)
+  })
+
+  var shuffled = copy input, rng = random.new(seed)
+  rng.shuffle(edit shuffled)
+  expect figures(shuffled) == figures(input)
+}
+
+fn figures(input: [Run]) -> List<(Course?, F64?)> {
+  decode(input, greenwich).dances.map(dance => (dance.course(), dance.mean_duration()))
 }

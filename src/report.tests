@@ -1,4 +1,5 @@
 // These tests go from a file's text to the printed report, and read the rules off what's printed.
+import random
 import tasks
 import ./runs
 import ./sun
@@ -104,15 +105,41 @@ test "a dance's figures come from just the lines beside it" (
   }
 }
 
-fn bearings(samples: [Sample], truth: Int) -> List<Text> {
-  rows_under("Dances", report_on(file_of(samples, truth)))
-    .map(cells => "{cells[0]} {cells[1]} {cells[5]}")
-    .sorted()
+fn report_on_rows(rows: [Text]) -> Text { report_on(header + rows.join("\n")) }
+
+// Returns every row of the report, with each line number replaced by that line of the file.
+fn findings(rows: [Text]) -> List<Text> {
+  printed = report_on_rows(rows)
+  var found = rows_under("Notes", printed).map(cells => cells.join(" | "))
+  for cells in rows_under("Dances", printed) {
+    accepted = lines_of(cells).map(line => rows[line - 2]).sorted()
+    found.push((cells[..6] + accepted).join(" | "))
+  }
+
+  for cells in rows_under("Rejected runs", printed) {
+    line = cells[0].to_int() else panic("a rejected run has a line")
+    found.push("{rows[line - 2]} | {cells[1]} | {cells[2]}")
+  }
+
+  found.sorted()
 }
 
-test "the order of the rows changes no bearing" (samples: List<Sample>, truth: Degrees) {
-  expect bearings(samples.reversed(), truth) == bearings(samples, truth)
-  expect bearings(samples.sorted_by(sample => sample.tenths), truth) == bearings(samples, truth)
+test "the order of the rows changes only the line numbers and the order of the report" (
+  samples: List<Sample>,
+  truth: Degrees,
+  seed: u64,
+) {
+  rows = file_of(samples, truth).lines()[1..].map(row => "{row}")
+  var shuffled = copy rows, rng = random.new(seed)
+  rng.shuffle(edit shuffled)
+  expect findings(shuffled) == findings(rows)
+  expect findings(rows.reversed()) == findings(rows)
+  expect findings(rows.sorted_by(row => row.cut_last(',').1 else "")) == findings(rows)
+}
+
+test "a mean duration that's halfway between two figures is printed alike in any order" {
+  rows = ["1.87", "1.86", "1.74", "1.47"].map(duration => "a,{noon},0,{duration}")
+  expect findings(rows.reversed()) == findings(rows)
 }
 
 test "a damaged file never crashes or hangs the program" (position: u16, new_byte: u8?) {
