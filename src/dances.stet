@@ -155,13 +155,28 @@ pub fn Dance.course(self) -> Course? {
 // Among scattered runs, a few can agree by chance.
 pub fn Dance.has_majority(self) -> Bool { 2 * @accepted.size > @readable_runs }
 
+// A mean of decimals can be a few bits from the true one, as 0.39999999999999997 is for 0.1, 0.4
+// and 0.7, which would put it outside a calibration that starts at 0.4. Rounding it to 15
+// significant digits takes that error away.
+fn without_binary_error(number: F64) -> F64 {
+  (digits, exponent) = number.decimal_digits() else return number
+  var unit = 1
+  while digits / unit >= 1_000_000_000_000_000 { unit *= 10 }
+  F64.from_decimal((digits + unit / 2) / unit * unit, exponent)
+}
+
 // Returns none if no run was accepted.
 pub fn Dance.mean_duration(self) -> F64? {
+  claim (result is none) == @accepted.is_empty()
+  claim if result is some(mean) {
+    @accepted.any(run => run.duration <= mean) and @accepted.any(run => run.duration >= mean)
+  }
+
   durations = @accepted.map(run => F64(run.duration))
   shortest = try durations.min()
   longest = try durations.max()
 
   // Dividing first keeps the sum from overflowing, and an exact sum is the same in any order.
   shares = durations.map(duration => duration / F64(durations.size))
-  math.exact_sum(shares).clamp(shortest, longest)
+  without_binary_error(math.exact_sum(shares)).max_ignoring_nan(shortest).min_ignoring_nan(longest)
 }

@@ -95,6 +95,37 @@ test "the mean of any durations lies among them" (durations: [Seconds; 3]) {
   expect durations.any(duration => duration <= mean) and durations.any(duration => duration >= mean)
 }
 
+fn mean_of(durations: [F64]) -> F64? {
+  input = durations.map(duration => run_of(1, "a", 0.0, duration))
+  decode(input, greenwich).dances[0].mean_duration()
+}
+
+type Digits = Int where 1 <= it < 1_000_000_000_000
+type Places = Int where 0 <= it <= 12
+
+test "a mean that can be written out is just what that text reads as" (
+  center: Digits,
+  gaps: List<(Digits, Digits)>,
+  places: Places,
+) {
+  // Each gap adds two durations below the center, and one above that makes up for them.
+  var all_digits: List<Int> = [center]
+  for (first, second) in gaps {
+    (a, b) = (first % center, second % center)
+    all_digits.extend([center - a, center - b, center + a + b])
+  }
+
+  expect mean_of(all_digits.map(digits => F64.from_decimal(digits, -places)))
+    == F64.from_decimal(center, -places)
+}
+
+test "the mean of equal durations is that duration, however large, small or long" {
+  duration = each(F64.max_value(), 5e-324, 1.0 / 3.0, 2.0 / 3.0)
+  expect mean_of(List.filled(each(1, 3, 7), duration)) == duration
+}
+
+test "a mean keeps 15 digits" { expect mean_of([1.0, 2.0, 2.0]) == 1.66666666666667 }
+
 // A difference in the last bit shows in the report only now and then, when a figure is rounded.
 test "the order of the runs changes no bit of a dance's figures" (
   draws: List<(u16, u16)>,

@@ -82,6 +82,17 @@ test "a calibration gives distances, and says when it's been stretched" with sce
   })
 }
 
+test "a mean duration that's on an end of the calibration is inside it" with scenarios {
+  durations = each("0.7 0.1 0.4", "0.1 0.4 0.7", "0.4 0.7 0.1", "0.1 0.1 1", "0.2 0.3 0.7")
+  (points, distance) =
+    each(("0.4=100,2.2=1700", "100 m"), ("0.4=0,2=1000", "0 m"), ("0.1=50,0.4=300", "300 m"))
+  input = header + durations.words().map(duration => "a,{noon},0,{duration}\n").join("")
+  with_tool(() => {
+    output = run_command("{greenwich} --calibration {points}", input).stdout
+    expect output.contains("0.40 s  {distance.pad_start(8)}") and not output.contains("Notes")
+  })
+}
+
 test "a bearing that only half of the runs support is called weak" with scenarios {
   with_tool(() => {
     output = run_command(greenwich, input: "{sample}\na,{noon},205,1").stdout
