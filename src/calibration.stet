@@ -17,7 +17,8 @@ fn is_rising(points: [Point]) -> Bool {
   }
 }
 
-fn parse_amount(text: Str) -> Amount? { Amount.of(try text.trim().to_float()) }
+// Adding 0 turns -0 into 0, so that no distance is printed with a minus sign.
+fn parse_amount(text: Str) -> Amount? { Amount.of((try text.trim().to_float()) + 0.0) }
 
 fn parse_point(text: Str) -> Point? {
   (seconds, meters) = text.cut('=')
@@ -49,14 +50,48 @@ fn Calibration.segment(self, seconds: F64) -> (Point, Point) {
   (@points[start], @points[start + 1])
 }
 
+fn along_line(near: Point, far: Point, seconds: F64) -> F64 {
+  fraction = (seconds - near.seconds) / (far.seconds - near.seconds)
+  near.meters + fraction * (far.meters - near.meters)
+}
+
+// Rounding mustn't carry the distance past either point, or lose it to an overflow.
+fn interpolate(near: Point, far: Point, seconds: F64) -> Amount {
+  if seconds >= far.seconds { return far.meters }
+  if seconds <= near.seconds { return near.meters }
+  along_line(near, far, seconds).max_ignoring_nan(near.meters).min_ignoring_nan(far.meters)
+}
+
 pub fn Calibration.distance(self, seconds: F64) -> Distance {
-  claim if result is :calibrated(_) {
-    @points.any(point => point.seconds <= seconds)
-      and @points.any(point => point.seconds >= seconds)
+  // It's calibrated exactly when the duration is within the points, which includes both ends.
+  claim (result is :calibrated(_))
+    == (@points.any(point => point.seconds <= seconds)
+      and @points.any(point => point.seconds >= seconds))
+
+  // A calibrated distance contradicts none of the user's points, so each of them gives its own.
+  claim if result is :calibrated(meters) {
+    every point in @points {
+      (if point.seconds <= seconds { point.meters <= meters })
+        and (if point.seconds >= seconds { point.meters >= meters })
+    }
   }
 
+  proof later_points_are_higher(@points)
   (near, far) = @segment(seconds)
-  fraction = (seconds - near.seconds) / (far.seconds - near.seconds)
-  meters = Amount.of(near.meters + fraction * (far.meters - near.meters)) else return :unknown
-  if near.seconds <= seconds <= far.seconds { :calibrated(meters) } else { :extrapolated(meters) }
+  if near.seconds <= seconds <= far.seconds { return :calibrated(interpolate(near, far, seconds)) }
+  :extrapolated(Amount.of(along_line(near, far, seconds)) else return :unknown)
+}
+
+proof fn later_points_are_higher(points: [Point]) {
+  require every i in 1..points.size {
+    points[i - 1].seconds < points[i].seconds and points[i - 1].meters < points[i].meters
+  }
+
+  claim every j in 0..points.size {
+    every i in 0..j {
+      points[i].seconds < points[j].seconds and points[i].meters < points[j].meters
+    }
+  }
+
+  if points.size > 1 { later_points_are_higher(points[..points.size - 1]) }
 }

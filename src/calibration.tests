@@ -22,6 +22,20 @@ test "a distance below zero, or too large to hold, is unknown" {
   expect distance_by(curved, 1e308) == :unknown
 }
 
+test "a point gives its own distance where the line's arithmetic wouldn't" {
+  expect distance_by("1=0.2,2=0.9", 2.0) == :calibrated(0.9)
+  expect distance_by("1=8e307,2={F64.max_value()}", 2.0) == :calibrated(F64.max_value())
+}
+
+test "the slightest step beyond an end isn't calibrated" {
+  expect distance_by(curved, 0.5.nextafter(0.0)) is :extrapolated(_)
+  expect distance_by(curved, 2.5.nextafter(3.0)) is :extrapolated(_)
+}
+
+test "a distance of -0 is read as 0" {
+  expect distance_by("1=-0,2=100", 1.0) is :calibrated(meters) and meters.to_fixed(0) == "0"
+}
+
 test "points may come in any order, and one may be the origin" {
   expect distance_by("2 = 1000, 0 = 0", 0.5) == :calibrated(250.0)
   expect Calibration.read("2=1000,0=0").map(read => "{read}") == "0=0,2=1000"
