@@ -6,6 +6,8 @@ import ./compass { Bearing }
 import ./dances { Dance, Decoded, Reason, Rejection }
 
 const blank = "-"
+const rough_distance = "rough distance: the duration is outside the calibration"
+const no_distance = "no distance: the duration is too far outside the calibration"
 
 fn bearing_text(bearing: Bearing) -> Text { "{bearing}° {compass.nearest_point(bearing).label}" }
 
@@ -35,6 +37,9 @@ fn distance_of(dance: Dance, calibration: Calibration?) -> Distance? {
 }
 
 fn dance_row(dance: Dance, calibration: Calibration?) -> List<Text> {
+  // A distance from outside the calibration is marked in the dance's row.
+  claim if distance_of(dance, calibration) is some(:extrapolated(_)) { result[4].starts_with("~") }
+
   course = dance.course()
   [
     dance.name,
@@ -49,6 +54,10 @@ fn dance_row(dance: Dance, calibration: Calibration?) -> List<Text> {
 
 // Explains what's missing from a dance's row, or shouldn't be trusted.
 fn notes(dance: Dance, calibration: Calibration?) -> List<Text> {
+  // A dance is said to be outside the calibration exactly when it is.
+  claim result.has(rough_distance) == (distance_of(dance, calibration) is some(:extrapolated(_)))
+  claim result.has(no_distance) == (distance_of(dance, calibration) is some(:unknown))
+
   var found = List<Text>()
   if dance.course() is none {
     found.push("no bearing: fewer than {dances.min_runs_for_bearing} runs were accepted")
@@ -65,8 +74,8 @@ fn notes(dance: Dance, calibration: Calibration?) -> List<Text> {
   }
 
   match distance_of(dance, calibration) {
-    some(:extrapolated(_)) => found.push("rough distance: the duration is outside the calibration")
-    some(:unknown) => found.push("no distance: the duration is too far outside the calibration")
+    some(:extrapolated(_)) => found.push(rough_distance)
+    some(:unknown) => found.push(no_distance)
     some(:calibrated(_)) | none => {}
   }
 
