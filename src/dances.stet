@@ -31,14 +31,25 @@ pub data Rejection { line: Int, dance: Text, reason: Reason }
 // The dances are in the order that they first appear, and the rejections are in order of line.
 pub data Decoded { dances: List<Dance>, rejected: List<Rejection> }
 
+// A dance's name, and its readable runs.
+type Group = MapEntry<Text, List<AimedRun>>
+
 spec fn times_aimed(aimed: [AimedRun], line: Int) -> Int { aimed.count(run => run.line == line) }
 
-spec fn times_rejected(rejected: [Rejection], line: Int) -> Int {
-  rejected.count(rejection => rejection.line == line)
+spec fn times_read(input: [Run], name: Str, line: Int) -> Int {
+  input.count(run => run.dance == name and run.line == line)
 }
 
-spec fn times_accepted(dances: [Dance], line: Int) -> Int {
-  dances.sum(dance => times_aimed(dance.accepted, line))
+spec fn times_rejected(rejected: [Rejection], name: Str, line: Int) -> Int {
+  rejected.count(rejection => rejection.dance == name and rejection.line == line)
+}
+
+spec fn times_accepted(dances: [Dance], name: Str, line: Int) -> Int {
+  dances.sum(dance => if dance.name == name { times_aimed(dance.accepted, line) } else { 0 })
+}
+
+spec fn times_grouped(groups: [Group], name: Str, line: Int) -> Int {
+  groups.sum(group => if group.key == name { times_aimed(group.value, line) } else { 0 })
 }
 
 spec fn count_reversed(rejected: [Rejection]) -> Int {
@@ -69,9 +80,16 @@ fn reason_to_reject(direction: Direction, heading: Direction?) -> Reason? {
 
 // Makes a dance of the runs that agree, and adds the others to `rejected`.
 fn sift(name: Str, candidates: [AimedRun], edit rejected: List<Rejection>) -> Dance {
-  claim every line: Int {
-    times_aimed(result.accepted, line) + times_rejected(rejected, line)
-      == times_aimed(candidates, line) + times_rejected(old rejected, line)
+  claim result.name == name
+  claim every other: Text {
+    every line: Int {
+      times_rejected(rejected, other, line) - times_rejected(old rejected, other, line)
+        == if other == name {
+          times_aimed(candidates, line) - times_aimed(result.accepted, line)
+        } else {
+          0
+        }
+    }
   }
 
   // A dance never points away from more runs than it follows.
@@ -98,19 +116,23 @@ fn sift(name: Str, candidates: [AimedRun], edit rejected: List<Rejection>) -> Da
   Dance { name, accepted, readable_runs: candidates.size }
 }
 
-pub fn decode(input: [Run], setup: Setup) -> Decoded {
-  // No run is lost, repeated or made up.
-  claim every line: Int {
-    times_accepted(result.dances, line) + times_rejected(result.rejected, line)
-      == input.count(run => run.line == line)
+// Returns each dance's readable runs, and the rejections of those that couldn't be read.
+fn group_by_dance(input: [Run], setup: Setup) -> (List<Group>, List<Rejection>) {
+  claim result.0.all_distinct(group => group.key)
+  claim every name: Text {
+    every line: Int {
+      times_grouped(result.0, name, line) + times_rejected(result.1, name, line)
+        == times_read(input, name, line)
+    }
   }
 
   var by_dance = Map<Text, List<AimedRun>>(), rejected = List<Rejection>()
   for at, run in input {
-    invariant every line: Int {
-      by_dance.entry_list().sum(group => times_aimed(group.value, line))
-          + times_rejected(rejected, line)
-        == input[..at].count(other => other.line == line)
+    invariant every name: Text {
+      every line: Int {
+        times_grouped(by_dance.entry_list(), name, line) + times_rejected(rejected, name, line)
+          == times_read(input[..at], name, line)
+      }
     }
 
     match run.reading {
@@ -126,14 +148,32 @@ pub fn decode(input: [Run], setup: Setup) -> Decoded {
     }
   }
 
-  var dances = List<Dance>()
-  groups = by_dance.entry_list()
+  (by_dance.entry_list(), rejected)
+}
+
+pub fn decode(input: [Run], setup: Setup) -> Decoded {
+  // No run is lost, repeated, made up or moved to another dance.
+  claim every name: Text {
+    every line: Int {
+      times_accepted(result.dances, name, line) + times_rejected(result.rejected, name, line)
+        == times_read(input, name, line)
+    }
+  }
+
+  // No two dances have one name.
+  claim result.dances.all_distinct(dance => dance.name)
+
+  (groups, unreadable) = group_by_dance(input, setup)
+  var dances = List<Dance>(), rejected = unreadable
   for at, group in groups {
-    invariant every line: Int {
-      times_accepted(dances, line)
-          + times_rejected(rejected, line)
-          + groups[at..].sum(other => times_aimed(other.value, line))
-        == input.count(run => run.line == line)
+    invariant dances.size == at and every i in 0..at { dances[i].name == groups[i].key }
+    invariant every name: Text {
+      every line: Int {
+        times_accepted(dances, name, line)
+            + times_rejected(rejected, name, line)
+            + times_grouped(groups[at..], name, line)
+          == times_read(input, name, line)
+      }
     }
 
     dances.push(sift(group.key, group.value, edit rejected))
