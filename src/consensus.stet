@@ -19,6 +19,13 @@ fn degrees_between(a: Direction, b: Direction) -> F64 {
 }
 
 pub fn fit(direction: Direction, heading: Direction) -> Fit {
+  // The limits are written out, so that a slip in the constants can't change these too.
+  spec degrees = degrees_between(heading, direction)
+  claim if degrees <= 45.0 { result == :agrees }
+  claim if degrees >= 135.0 { result == :reversed }
+  claim if result == :agrees { degrees < 45.000001 }
+  claim if result == :reversed { degrees > 134.999999 }
+
   apart = degrees_between(heading, direction)
   if apart <= tolerance + negligible { return :agrees }
   if 180.0 - apart <= tolerance + negligible { return :reversed }

@@ -17,8 +17,11 @@ pub data AimedRun { line: Int, direction: Direction, duration: Seconds, sun: sun
 pub type Dance {
   pub readonly name: Text,
   pub readonly accepted: List<AimedRun>,
-  readable_runs: Size,  // Whether accepted or not.
+  readable_runs: Size,             // Whether accepted or not.
+  heading: ProofOnly<Direction?>,  // What its runs were judged against, or none if it's undecided.
 }
+  // All of a dance's figures come from these runs, so no return run or outlier is averaged in.
+  claim every run in @accepted { agrees(run, @heading) }
 
 // `spread` is in degrees.
 pub data Course { bearing: Bearing, spread: F64 }
@@ -54,6 +57,59 @@ spec fn times_grouped(groups: [Group], name: Str, line: Int) -> Int {
 
 spec fn count_reversed(rejected: [Rejection]) -> Int {
   rejected.count(rejection => rejection.reason is :reversed(_))
+}
+
+spec fn agrees(run: AimedRun, heading: Direction?) -> Bool {
+  heading is some(agreed) and consensus.fit(run.direction, agreed) == :agrees
+}
+
+spec fn readable_runs_of(input: [Run], name: Str, setup: Setup) -> [AimedRun] {
+  input.filter_map(run => {
+    if run.dance == name and run.reading is :measured(measurement) {
+      aim(run.line, measurement, setup)
+    } else {
+      none
+    }
+  })
+}
+
+// Whether a reason, along with the bearing in it, is true of a run that could be read.
+spec fn describes(reason: Reason, run: AimedRun, heading: Direction?) -> Bool {
+  own = compass.bearing_of(run.direction)
+  match (reason, heading) {
+    (:reversed(bearing), some(agreed)) =>
+      bearing == own and consensus.fit(run.direction, agreed) == :reversed
+    (:outlier(bearing), some(agreed)) =>
+      bearing == own and consensus.fit(run.direction, agreed) == :outlier
+    (:undecided(bearing), none) => bearing == own
+    else => false
+  }
+}
+
+spec fn is_unreadable_in(input: [Run], rejection: Rejection) -> Bool {
+  rejection.reason is :unreadable(problem) and any run in input {
+    run.line == rejection.line
+      and run.dance == rejection.dance
+      and run.reading is :unreadable(own)
+      and own == problem
+  }
+}
+
+spec fn is_misfit_in(candidates: [AimedRun], dance: Dance, rejection: Rejection) -> Bool {
+  rejection.dance == dance.name and any run in candidates {
+    run.line == rejection.line and describes(rejection.reason, run, dance.heading)
+  }
+}
+
+spec fn is_sifted_from(candidates: [AimedRun], dance: Dance) -> Bool {
+  identical(dance.heading, consensus.find_heading(candidates.map(run => run.direction)))
+    and identical(dance.accepted, candidates.filter(run => agrees(run, dance.heading)))
+}
+
+spec fn is_justified(rejection: Rejection, input: [Run], setup: Setup, dances: [Dance]) -> Bool {
+  is_unreadable_in(input, rejection) or any dance in dances {
+    is_misfit_in(readable_runs_of(input, dance.name, setup), dance, rejection)
+  }
 }
 
 // Up on the comb stands for the sun, and clockwise from up is clockwise from the sun.
@@ -92,6 +148,13 @@ fn sift(name: Str, candidates: [AimedRun], edit rejected: List<Rejection>) -> Da
     }
   }
 
+  claim identical(result.heading, consensus.find_heading(candidates.map(run => run.direction)))
+  claim identical(result.accepted, candidates.filter(run => agrees(run, result.heading)))
+  claim (old rejected).is_prefix_of(rejected)
+  claim every i in old rejected.size..rejected.size {
+    is_misfit_in(candidates, result, rejected[i])
+  }
+
   // A dance never points away from more runs than it follows.
   claim result.accepted.is_empty()
     or result.accepted.size > count_reversed(rejected) - count_reversed(old rejected)
@@ -100,6 +163,25 @@ fn sift(name: Str, candidates: [AimedRun], edit rejected: List<Rejection>) -> Da
   heading = consensus.find_heading(directions)
   var accepted = List<AimedRun>()
   for at, run in candidates {
+    invariant identical(accepted, candidates[..at].filter(other => agrees(other, heading)))
+    invariant every other: Text {
+      every line: Int {
+        times_rejected(rejected, other, line) - times_rejected(old rejected, other, line)
+          == if other == name {
+            times_aimed(candidates[..at], line) - times_aimed(accepted, line)
+          } else {
+            0
+          }
+      }
+    }
+
+    invariant (old rejected).is_prefix_of(rejected)
+    invariant every i in old rejected.size..rejected.size {
+      rejected[i].dance == name and any other in candidates {
+        other.line == rejected[i].line and describes(rejected[i].reason, other, heading)
+      }
+    }
+
     invariant match heading {
       some(agreed) => accepted.size == consensus.count_fitting(directions[..at], agreed, :agrees)
         and count_reversed(rejected) - count_reversed(old rejected)
@@ -113,12 +195,17 @@ fn sift(name: Str, candidates: [AimedRun], edit rejected: List<Rejection>) -> Da
     }
   }
 
-  Dance { name, accepted, readable_runs: candidates.size }
+  Dance { name, accepted, readable_runs: candidates.size, heading: proof_only(heading) }
 }
 
 // Returns each dance's readable runs, and the rejections of those that couldn't be read.
 fn group_by_dance(input: [Run], setup: Setup) -> (List<Group>, List<Rejection>) {
   claim result.0.all_distinct(group => group.key)
+  claim every group in result.0 {
+    identical(group.value, readable_runs_of(input, group.key, setup))
+  }
+
+  claim every rejection in result.1 { is_unreadable_in(input, rejection) }
   claim every name: Text {
     every line: Int {
       times_grouped(result.0, name, line) + times_rejected(result.1, name, line)
@@ -128,6 +215,11 @@ fn group_by_dance(input: [Run], setup: Setup) -> (List<Group>, List<Rejection>) 
 
   var by_dance = Map<Text, List<AimedRun>>(), rejected = List<Rejection>()
   for at, run in input {
+    invariant every name: Text {
+      identical(by_dance.get(name) else [], readable_runs_of(input[..at], name, setup))
+    }
+
+    invariant every rejection in rejected { is_unreadable_in(input, rejection) }
     invariant every name: Text {
       every line: Int {
         times_grouped(by_dance.entry_list(), name, line) + times_rejected(rejected, name, line)
@@ -163,9 +255,22 @@ pub fn decode(input: [Run], setup: Setup) -> Decoded {
   // No two dances have one name.
   claim result.dances.all_distinct(dance => dance.name)
 
+  // A dance's heading comes from all of its readable runs, and it accepts just those that agree.
+  claim every dance in result.dances {
+    is_sifted_from(readable_runs_of(input, dance.name, setup), dance)
+  }
+
+  // Each rejection gives the true reason for its run.
+  claim every rejection in result.rejected { is_justified(rejection, input, setup, result.dances) }
+
   (groups, unreadable) = group_by_dance(input, setup)
   var dances = List<Dance>(), rejected = unreadable
   for at, group in groups {
+    invariant every dance in dances {
+      is_sifted_from(readable_runs_of(input, dance.name, setup), dance)
+    }
+
+    invariant every rejection in rejected { is_justified(rejection, input, setup, dances) }
     invariant dances.size == at and every i in 0..at { dances[i].name == groups[i].key }
     invariant every name: Text {
       every line: Int {
