@@ -50,30 +50,39 @@ fn axis(directions: [Direction]) -> Direction? {
   space.direction(space.angle_of(doubled) / 2.0)
 }
 
-pub fn count_fitting(directions: [Direction], heading: Direction, wanted: Fit) -> Int {
+fn count_fitting(directions: [Direction], heading: Direction, wanted: Fit) -> Int {
   directions.count(direction => fit(direction, heading) == wanted)
 }
 
 fn has_most_support(directions: [Direction], heading: Direction) -> Bool {
+  claim result == leads(directions, heading)
+
   agreeing = count_fitting(directions, heading, :agrees)
   agreeing > count_fitting(directions, heading, :reversed)
     and agreeing > count_fitting(directions, heading, :outlier)
+}
+
+spec fn leads(directions: [Direction], heading: Direction) -> Bool {
+  agreeing = directions.count(direction => fit(direction, heading) == :agrees)
+  agreeing > directions.count(direction => fit(direction, heading) == :reversed)
+    and agreeing > directions.count(direction => fit(direction, heading) == :outlier)
 }
 
 // Returns the end of the dance's line that most runs point to. It's none if the runs that agree
 // with it wouldn't outnumber the reversed ones, and also the outliers, as the choice would be a
 // guess.
 pub fn find_heading(directions: [Direction]) -> Direction? {
-  claim if result is some(heading) {
-    count_fitting(directions, heading, :agrees) > count_fitting(directions, heading, :reversed)
+  claim if result is some(heading) { leads(directions, heading) }
+
+  // It gives up only if there's no line, or if neither of its ends leads.
+  claim if result is none and axis(directions) is some(end) {
+    not leads(directions, end) and not leads(directions, end.scale(-1.0))
   }
 
   line = try axis(directions)
-  for heading in [line, line.scale(-1.0)] {
-    if has_most_support(directions, heading) { return heading }
-  }
-
-  none
+  if has_most_support(directions, line) { return line }
+  opposite = line.scale(-1.0)
+  if has_most_support(directions, opposite) { opposite } else { none }
 }
 
 // Returns the root mean square of the directions' angles from `center`, in degrees.

@@ -55,8 +55,25 @@ spec fn times_grouped(groups: [Group], name: Str, line: Int) -> Int {
   groups.sum(group => if group.key == name { times_aimed(group.value, line) } else { 0 })
 }
 
-spec fn count_reversed(rejected: [Rejection]) -> Int {
-  rejected.count(rejection => rejection.reason is :reversed(_))
+spec fn count_reversed(rejected: [Rejection], name: Str) -> Int {
+  rejected.count(rejection => rejection.dance == name and rejection.reason is :reversed(_))
+}
+
+spec fn count_outliers(rejected: [Rejection], name: Str) -> Int {
+  rejected.count(rejection => rejection.dance == name and rejection.reason is :outlier(_))
+}
+
+// A dance that accepts no runs doesn't call any reversed or an outlier either.
+spec fn outnumbers(accepted: Int, rivals: Int) -> Bool { rivals == 0 or accepted > rivals }
+
+spec fn leads(dance: Dance, rejected: [Rejection]) -> Bool {
+  outnumbers(dance.accepted.size, count_reversed(rejected, dance.name))
+    and outnumbers(dance.accepted.size, count_outliers(rejected, dance.name))
+}
+
+spec fn count_fitting(directions: [Direction], heading: Direction?, wanted: consensus.Fit) -> Int {
+  agreed = heading else return 0
+  directions.count(direction => consensus.fit(direction, agreed) == wanted)
 }
 
 spec fn agrees(run: AimedRun, heading: Direction?) -> Bool {
@@ -155,9 +172,19 @@ fn sift(name: Str, candidates: [AimedRun], edit rejected: List<Rejection>) -> Da
     is_misfit_in(candidates, result, rejected[i])
   }
 
-  // A dance never points away from more runs than it follows.
-  claim result.accepted.is_empty()
-    or result.accepted.size > count_reversed(rejected) - count_reversed(old rejected)
+  claim outnumbers(
+    result.accepted.size,
+    count_reversed(rejected, name) - count_reversed(old rejected, name),
+  )
+  claim outnumbers(
+    result.accepted.size,
+    count_outliers(rejected, name) - count_outliers(old rejected, name),
+  )
+  claim every other: Text {
+    other == name
+      or (count_reversed(rejected, other) == count_reversed(old rejected, other)
+        and count_outliers(rejected, other) == count_outliers(old rejected, other))
+  }
 
   directions = candidates.map(run => run.direction)
   heading = consensus.find_heading(directions)
@@ -182,11 +209,15 @@ fn sift(name: Str, candidates: [AimedRun], edit rejected: List<Rejection>) -> Da
       }
     }
 
-    invariant match heading {
-      some(agreed) => accepted.size == consensus.count_fitting(directions[..at], agreed, :agrees)
-        and count_reversed(rejected) - count_reversed(old rejected)
-          == consensus.count_fitting(directions[..at], agreed, :reversed)
-      none => accepted.is_empty()
+    invariant accepted.size == count_fitting(directions[..at], heading, :agrees)
+    invariant every other: Text {
+      count_reversed(rejected, other) - count_reversed(old rejected, other)
+        == if other == name { count_fitting(directions[..at], heading, :reversed) } else { 0 }
+    }
+
+    invariant every other: Text {
+      count_outliers(rejected, other) - count_outliers(old rejected, other)
+        == if other == name { count_fitting(directions[..at], heading, :outlier) } else { 0 }
     }
 
     match reason_to_reject(run.direction, heading) {
@@ -263,6 +294,9 @@ pub fn decode(input: [Run], setup: Setup) -> Decoded {
   // Each rejection gives the true reason for its run.
   claim every rejection in result.rejected { is_justified(rejection, input, setup, result.dances) }
 
+  // A dance follows more runs than it points away from, and more than it sets aside as outliers.
+  claim every dance in result.dances { leads(dance, result.rejected) }
+
   (groups, unreadable) = group_by_dance(input, setup)
   var dances = List<Dance>(), rejected = unreadable
   for at, group in groups {
@@ -271,6 +305,11 @@ pub fn decode(input: [Run], setup: Setup) -> Decoded {
     }
 
     invariant every rejection in rejected { is_justified(rejection, input, setup, dances) }
+    invariant every dance in dances { leads(dance, rejected) }
+    invariant every i in at..groups.size {
+      count_reversed(rejected, groups[i].key) == 0 and count_outliers(rejected, groups[i].key) == 0
+    }
+
     invariant dances.size == at and every i in 0..at { dances[i].name == groups[i].key }
     invariant every name: Text {
       every line: Int {
