@@ -1,4 +1,6 @@
 // Turns runs on the comb into directions on the ground, and sorts them into dances and rejections.
+part claim_terms
+
 import math
 import extra/space
 import ./compass { Bearing, Direction }
@@ -37,98 +39,6 @@ pub data Decoded { dances: List<Dance>, rejected: List<Rejection> }
 // A dance's name, and its readable runs.
 type Group = MapEntry<Text, List<AimedRun>>
 
-spec fn times_aimed(aimed: [AimedRun], line: Int) -> Int { aimed.count(run => run.line == line) }
-
-spec fn times_read(input: [Run], name: Str, line: Int) -> Int {
-  input.count(run => run.dance == name and run.line == line)
-}
-
-spec fn times_rejected(rejected: [Rejection], name: Str, line: Int) -> Int {
-  rejected.count(rejection => rejection.dance == name and rejection.line == line)
-}
-
-spec fn times_accepted(dances: [Dance], name: Str, line: Int) -> Int {
-  dances.sum(dance => if dance.name == name { times_aimed(dance.accepted, line) } else { 0 })
-}
-
-spec fn times_grouped(groups: [Group], name: Str, line: Int) -> Int {
-  groups.sum(group => if group.key == name { times_aimed(group.value, line) } else { 0 })
-}
-
-spec fn count_reversed(rejected: [Rejection], name: Str) -> Int {
-  rejected.count(rejection => rejection.dance == name and rejection.reason is :reversed(_))
-}
-
-spec fn count_outliers(rejected: [Rejection], name: Str) -> Int {
-  rejected.count(rejection => rejection.dance == name and rejection.reason is :outlier(_))
-}
-
-// A dance that accepts no runs doesn't call any reversed or an outlier either.
-spec fn outnumbers(accepted: Int, rivals: Int) -> Bool { rivals == 0 or accepted > rivals }
-
-spec fn leads(dance: Dance, rejected: [Rejection]) -> Bool {
-  outnumbers(dance.accepted.size, count_reversed(rejected, dance.name))
-    and outnumbers(dance.accepted.size, count_outliers(rejected, dance.name))
-}
-
-spec fn count_fitting(directions: [Direction], heading: Direction?, wanted: consensus.Fit) -> Int {
-  agreed = heading else return 0
-  directions.count(direction => consensus.fit(direction, agreed) == wanted)
-}
-
-spec fn agrees(run: AimedRun, heading: Direction?) -> Bool {
-  heading is some(agreed) and consensus.fit(run.direction, agreed) == :agrees
-}
-
-spec fn readable_runs_of(input: [Run], name: Str, setup: Setup) -> [AimedRun] {
-  input.filter_map(run => {
-    if run.dance == name and run.reading is :measured(measurement) {
-      aim(run.line, measurement, setup)
-    } else {
-      none
-    }
-  })
-}
-
-// Whether a reason, along with the bearing in it, is true of a run that could be read.
-spec fn describes(reason: Reason, run: AimedRun, heading: Direction?) -> Bool {
-  own = compass.bearing_of(run.direction)
-  match (reason, heading) {
-    (:reversed(bearing), some(agreed)) =>
-      bearing == own and consensus.fit(run.direction, agreed) == :reversed
-    (:outlier(bearing), some(agreed)) =>
-      bearing == own and consensus.fit(run.direction, agreed) == :outlier
-    (:undecided(bearing), none) => bearing == own
-    else => false
-  }
-}
-
-spec fn is_unreadable_in(input: [Run], rejection: Rejection) -> Bool {
-  rejection.reason is :unreadable(problem) and any run in input {
-    run.line == rejection.line
-      and run.dance == rejection.dance
-      and run.reading is :unreadable(own)
-      and own == problem
-  }
-}
-
-spec fn is_misfit_in(candidates: [AimedRun], dance: Dance, rejection: Rejection) -> Bool {
-  rejection.dance == dance.name and any run in candidates {
-    run.line == rejection.line and describes(rejection.reason, run, dance.heading)
-  }
-}
-
-spec fn is_sifted_from(candidates: [AimedRun], dance: Dance) -> Bool {
-  identical(dance.heading, consensus.find_heading(candidates.map(run => run.direction)))
-    and identical(dance.accepted, candidates.filter(run => agrees(run, dance.heading)))
-}
-
-spec fn is_justified(rejection: Rejection, input: [Run], setup: Setup, dances: [Dance]) -> Bool {
-  is_unreadable_in(input, rejection) or any dance in dances {
-    is_misfit_in(readable_runs_of(input, dance.name, setup), dance, rejection)
-  }
-}
-
 // Up on the comb stands for the sun, and clockwise from up is clockwise from the sun.
 fn aim(line: Int, measurement: Measurement, setup: Setup) -> AimedRun {
   position = sun.position(setup.hive, measurement.filmed)
@@ -151,73 +61,33 @@ fn reason_to_reject(direction: Direction, heading: Direction?) -> Reason? {
   }
 }
 
-// Makes a dance of the runs that agree, and adds the others to `rejected`.
-fn sift(name: Str, candidates: [AimedRun], edit rejected: List<Rejection>) -> Dance {
-  claim result.name == name
-  claim every other: Text {
-    every line: Int {
-      times_rejected(rejected, other, line) - times_rejected(old rejected, other, line)
-        == if other == name {
-          times_aimed(candidates, line) - times_aimed(result.accepted, line)
-        } else {
-          0
-        }
-    }
+// Returns a dance of the runs that agree, and the rejections of the others.
+fn sift(name: Str, candidates: [AimedRun]) -> (Dance, List<Rejection>) {
+  claim result.0.name == name and is_sifted_from(candidates, result.0) and leads(result.0, result.1)
+  claim every rejection in result.1 {
+    rejection.dance == name and is_misfit_in(candidates, result.0.heading, rejection)
   }
 
-  claim identical(result.heading, consensus.find_heading(candidates.map(run => run.direction)))
-  claim identical(result.accepted, candidates.filter(run => agrees(run, result.heading)))
-  claim (old rejected).is_prefix_of(rejected)
-  claim every i in old rejected.size..rejected.size {
-    is_misfit_in(candidates, result, rejected[i])
-  }
-
-  claim outnumbers(
-    result.accepted.size,
-    count_reversed(rejected, name) - count_reversed(old rejected, name),
-  )
-  claim outnumbers(
-    result.accepted.size,
-    count_outliers(rejected, name) - count_outliers(old rejected, name),
-  )
-  claim every other: Text {
-    other == name
-      or (count_reversed(rejected, other) == count_reversed(old rejected, other)
-        and count_outliers(rejected, other) == count_outliers(old rejected, other))
+  claim every line: Int {
+    times_aimed(result.0.accepted, line) + times_rejected(result.1, name, line)
+      == times_aimed(candidates, line)
   }
 
   directions = candidates.map(run => run.direction)
   heading = consensus.find_heading(directions)
-  var accepted = List<AimedRun>()
+  var accepted = List<AimedRun>(), rejected = List<Rejection>()
   for at, run in candidates {
     invariant identical(accepted, candidates[..at].filter(other => agrees(other, heading)))
-    invariant every other: Text {
-      every line: Int {
-        times_rejected(rejected, other, line) - times_rejected(old rejected, other, line)
-          == if other == name {
-            times_aimed(candidates[..at], line) - times_aimed(accepted, line)
-          } else {
-            0
-          }
-      }
-    }
-
-    invariant (old rejected).is_prefix_of(rejected)
-    invariant every i in old rejected.size..rejected.size {
-      rejected[i].dance == name and any other in candidates {
-        other.line == rejected[i].line and describes(rejected[i].reason, other, heading)
-      }
-    }
-
     invariant accepted.size == count_fitting(directions[..at], heading, :agrees)
-    invariant every other: Text {
-      count_reversed(rejected, other) - count_reversed(old rejected, other)
-        == if other == name { count_fitting(directions[..at], heading, :reversed) } else { 0 }
+    invariant count_reversed(rejected, name) == count_fitting(directions[..at], heading, :reversed)
+    invariant count_outliers(rejected, name) == count_fitting(directions[..at], heading, :outlier)
+    invariant every rejection in rejected {
+      rejection.dance == name and is_misfit_in(candidates, heading, rejection)
     }
 
-    invariant every other: Text {
-      count_outliers(rejected, other) - count_outliers(old rejected, other)
-        == if other == name { count_fitting(directions[..at], heading, :outlier) } else { 0 }
+    invariant every line: Int {
+      times_aimed(accepted, line) + times_rejected(rejected, name, line)
+        == times_aimed(candidates[..at], line)
     }
 
     match reason_to_reject(run.direction, heading) {
@@ -226,7 +96,7 @@ fn sift(name: Str, candidates: [AimedRun], edit rejected: List<Rejection>) -> Da
     }
   }
 
-  Dance { name, accepted, readable_runs: candidates.size, heading: proof_only(heading) }
+  (Dance { name, accepted, readable_runs: candidates.size, heading: proof_only(heading) }, rejected)
 }
 
 // Returns each dance's readable runs, and the rejections of those that couldn't be read.
@@ -320,7 +190,22 @@ pub fn decode(input: [Run], setup: Setup) -> Decoded {
       }
     }
 
-    dances.push(sift(group.key, group.value, edit rejected))
+    (dance, misfits) = sift(group.key, group.value)
+
+    // These rejections count toward no other dance. Saying so keeps the proof quick.
+    prove every name: Text {
+      every line: Int {
+        name == group.key or times_rejected(misfits, name, line) == 0
+      }
+    }
+
+    prove every name: Text {
+      name == group.key
+        or (count_reversed(misfits, name) == 0 and count_outliers(misfits, name) == 0)
+    }
+
+    dances.push(dance)
+    rejected.append(misfits)
   }
 
   rejected.sort_by(rejection => rejection.line)
