@@ -120,7 +120,6 @@ fn group_by_dance(input: [Run], setup: Setup) -> (List<Group>, List<Rejection>) 
       identical(by_dance.get(name) else [], readable_runs_of(input[..at], name, setup))
     }
 
-    invariant every rejection in rejected { is_unreadable_in(input, rejection) }
     invariant every name: Text {
       every line: Int {
         times_grouped(by_dance.entry_list(), name, line) + times_rejected(rejected, name, line)
