@@ -1,18 +1,18 @@
 // These tests go from a file's text to the printed report, and read the rules off what's printed.
 import random
 import tasks
+import time
+import extra/space
+import ./dances { Setup }
 import ./runs
 import ./sun
 
-// The sun is at 179.95° here, on the day and at the time that every test run was filmed.
-const sun_azimuth = 179.95
 const noon = "2026-06-13T12:00:00Z"
 const header = "dance,time,angle,duration\n"
+const greenwich = Setup { hive: sun.Location { latitude: 51.5, longitude: 0.0 }, tilt: 0.0 }
 
-fn report_on(text: Str) -> Text {
-  hive = sun.Location { latitude: 51.5, longitude: 0.0 }
-  decoded = dances.decode(runs.parse(text), dances.Setup { hive, tilt: 0.0 })
-  render(decoded, Calibration.read("0=0,1=1000"))
+fn report_on(text: Str, setup: Setup) -> Text {
+  render(dances.decode(runs.parse(text), setup), Calibration.read("0=0,1=1000"))
 }
 
 type Name = a | b | c
@@ -20,11 +20,18 @@ type Degrees = Int where 0 <= it < 360
 type Wobble = Int where -30 <= it <= 30
 type Tenths = Int where 1 <= it <= 9
 type Kind = waggle(Wobble) | tight_waggle | return_run(Wobble) | stray(Degrees) | lost_by_tracker
-data Sample { dance: Name, kind: Kind, tenths: Tenths }
+type UnixSeconds = Int where 0 <= it <= 4_102_444_800  // From 1970 to 2100.
 
-fn Sample.angle(self, truth: Int) -> Int? {
+// The run is filmed `delay` seconds after the start, so a dance's runs can be hours apart.
+data Sample { dance: Name, kind: Kind, tenths: Tenths, delay: u16 }
+
+// `truth` is the bearing of the flowers.
+data Filming { setup: Setup, start: UnixSeconds, truth: Degrees }
+
+// Returns where the run points on the ground.
+fn Sample.bearing(self, truth: Int) -> Int? {
   match @kind {
-    :waggle(wobble) => (truth + wobble) % 360
+    :waggle(wobble) => (truth + wobble).floor_mod(360)
     :tight_waggle => truth
     :return_run(wobble) => (truth + 180 + wobble) % 360
     :stray(degrees) => degrees
@@ -32,14 +39,21 @@ fn Sample.angle(self, truth: Int) -> Int? {
   }
 }
 
-fn file_of(samples: [Sample], truth: Int) -> Text {
-  var text: Text = header
-  for sample in samples {
-    angle = sample.angle(truth).map(degrees => "{degrees}") else "NaN"
-    text.add("{sample.dance.name},{noon},{angle},0.{sample.tenths}\n")
-  }
+// Works backward from the bearing, as a bee does, to the angle that the tracker would report.
+fn Sample.row(self, filming: Filming) -> Text {
+  filmed = Moment.from_seconds(filming.start + @delay)
+  azimuth = space.angle_of(sun.position(filming.setup.hive, filmed).azimuth).to_degrees()
+  angle = @bearing(filming.truth).map(bearing => {
+    "{(F64(bearing) - azimuth + filming.setup.tilt).floor_mod(360.0)}"
+  })
 
-  text
+  "{@dance.name},{time.format(filmed)},{angle else "NaN"},0.{@tenths}"
+}
+
+fn report_on_rows(rows: [Text], setup: Setup) -> Text { report_on(header + rows.join("\n"), setup) }
+
+fn Filming.report(self, samples: [Sample]) -> Text {
+  report_on_rows(samples.map(sample => sample.row(self)), @setup)
 }
 
 // Returns the cells of each row under a title. Two or more spaces separate the cells.
@@ -60,8 +74,18 @@ fn number_before(unit: Str, cell: Str) -> F64 {
 
 fn degrees_apart(a: F64, b: F64) -> F64 { ((a - b + 180.0).floor_mod(360.0) - 180.0).abs() }
 
-test "every run is printed once, beside its own dance" (samples: List<Sample>, truth: Degrees) {
-  printed = report_on(file_of(samples, truth))
+fn circular_mean(angles: [F64]) -> F64? {
+  var east = 0.0, north = 0.0
+  for angle in angles {
+    east += angle.to_radians().sin()
+    north += angle.to_radians().cos()
+  }
+
+  if east.hypot(north) < 1e-8 { none } else { east.atan2(north).to_degrees() }
+}
+
+test "every run is printed once, beside its own dance" (samples: List<Sample>, filming: Filming) {
+  printed = filming.report(samples)
   var seen = List<Text>()
   for cells in rows_under("Dances", printed) {
     for line in lines_of(cells) { seen.push("{line} {cells[0]}") }
@@ -76,10 +100,10 @@ test "every run is printed once, beside its own dance" (samples: List<Sample>, t
 
 test "a dance's figures come from just the lines beside it" (
   samples: List<Sample>,
-  truth: Degrees,
+  filming: Filming,
 ) {
   points = "N NNE NE ENE E ESE SE SSE S SSW SW WSW W WNW NW NNW".words().list()
-  for cells in rows_under("Dances", report_on(file_of(samples, truth))) {
+  for cells in rows_under("Dances", filming.report(samples)) {
     used = lines_of(cells).map(line => samples[line - 2])
     if not used.is_empty() {
       seconds = F64(used.sum(sample => sample.tenths)) / 10.0 / F64(used.size)
@@ -90,26 +114,62 @@ test "a dance's figures come from just the lines beside it" (
     expect (cells[1] == "-") == (used.size < 3)
     if used.size < 3 { continue }
 
-    var east = 0.0, north = 0.0
-    for sample in used {
-      angle = sample.angle(truth) else panic("an unreadable run was accepted")
-      east += (sun_azimuth + F64(angle)).to_radians().sin()
-      north += (sun_azimuth + F64(angle)).to_radians().cos()
-    }
+    bearings = used.map(
+      sample => F64(sample.bearing(filming.truth) else panic("an unreadable run was accepted"))
+    )
+    mean = circular_mean(bearings) else panic("the accepted runs cancel out")
+    var squares = 0.0
+    for own in bearings { squares += degrees_apart(own, mean).powi(2) }
+    expect (number_before("°", cells[2]) - (squares / F64(used.size)).sqrt()).abs() < 0.500001
 
     bearing = number_before("°", cells[1])
     point = points.find_where(label => cells[1].ends_with(" {label}")) else panic("no such point")
     expect 0.0 <= bearing <= 359.0 and bearing == bearing.round()
-    expect degrees_apart(bearing, east.atan2(north).to_degrees()) < 0.51
+    expect degrees_apart(bearing, mean) < 0.500001
     expect degrees_apart(bearing, F64(point) * 22.5) < 11.25
   }
 }
 
-fn report_on_rows(rows: [Text]) -> Text { report_on(header + rows.join("\n")) }
+// Steps 2 and 3 of README.md's "How a dance is decoded", in plain degrees.
+fn model_verdict(bearing: F64, dance: [F64]) -> Text {
+  doubled = circular_mean(dance.map(other => 2.0 * other)) else return "undecided"
+  for end in [doubled / 2.0, doubled / 2.0 + 180.0] {
+    along = dance.count(other => is_near(other, end))
+    against = dance.count(other => is_near(other, end + 180.0))
+    if along <= against or along <= dance.size - along - against { continue }
+    if is_near(bearing, end) { return "accepted" }
+    return if is_near(bearing, end + 180.0) { "reversed" } else { "outlier" }
+  }
+
+  "undecided"
+}
+
+fn is_near(a: F64, b: F64) -> Bool { degrees_apart(a, b) < 45.00000001 }
+
+test "each run gets a plain model's verdict, and a rejected one shows its own bearing" (
+  samples: List<Sample>,
+  filming: Filming,
+) {
+  rejected = rows_under("Rejected runs", filming.report(samples))
+  for index, sample in samples {
+    reason = rejected.first_where(cells => cells[0] == "{index + 2}").map(cells => cells[2])
+    bearing = sample.bearing(filming.truth) else {
+      expect reason == "unreadable: the angle isn't a number from -360 to 360"
+      continue
+    }
+
+    dance = samples
+      .filter(other => other.dance == sample.dance)
+      .filter_map(other => other.bearing(filming.truth).map(degrees => F64(degrees)))
+    verdict = model_verdict(F64(bearing), dance)
+    expect reason.map(text => "{text.cut_text("°").0}")
+      == if verdict == "accepted" { none } else { "{verdict}: points {bearing}" }
+  }
+}
 
 // Returns every row of the report, with each line number replaced by that line of the file.
-fn findings(rows: [Text]) -> List<Text> {
-  printed = report_on_rows(rows)
+fn findings(rows: [Text], setup: Setup) -> List<Text> {
+  printed = report_on_rows(rows, setup)
   var found = rows_under("Notes", printed).map(cells => cells.join(" | "))
   for cells in rows_under("Dances", printed) {
     accepted = lines_of(cells).map(line => rows[line - 2]).sorted()
@@ -126,20 +186,22 @@ fn findings(rows: [Text]) -> List<Text> {
 
 test "the order of the rows changes only the line numbers and the order of the report" (
   samples: List<Sample>,
-  truth: Degrees,
+  filming: Filming,
   seed: u64,
 ) {
-  rows = file_of(samples, truth).lines()[1..].map(row => "{row}")
+  rows = samples.map(sample => sample.row(filming))
   var shuffled = copy rows, rng = random.new(seed)
   rng.shuffle(edit shuffled)
-  expect findings(shuffled) == findings(rows)
-  expect findings(rows.reversed()) == findings(rows)
-  expect findings(rows.sorted_by(row => row.cut_last(',').1 else "")) == findings(rows)
+  by_duration = samples.sorted_by(sample => sample.tenths).map(sample => sample.row(filming))
+  for reordered in [shuffled, rows.reversed(), by_duration] {
+    expect findings(reordered, filming.setup) == findings(rows, filming.setup)
+  }
 }
 
 test "a mean duration that's halfway between two figures is printed alike in any order" {
-  rows = ["1.87", "1.86", "1.74", "1.47"].map(duration => "a,{noon},0,{duration}")
-  expect findings(rows.reversed()) == findings(rows)
+  durations = each("1.87 1.86 1.74 1.47", "0.5 0.1 0.6 0.1")
+  rows = durations.words().map(duration => "a,{noon},0,{duration}")
+  expect findings(rows.reversed(), greenwich) == findings(rows, greenwich)
 }
 
 test "a damaged file never crashes or hangs the program" (position: u16, new_byte: u8?) {
@@ -149,6 +211,6 @@ test "a damaged file never crashes or hangs the program" (position: u16, new_byt
   if new_byte is some(byte) { input[index] = byte } else { input.truncate(index) }
   _ = tasks.isolated(
     limits: tasks.Limits { cpu: :total(1s), memory: 1 << 28 },
-    () => report_on(input.utf8_lossy()).size catch _ { 0 },
+    () => report_on(input.utf8_lossy(), greenwich).size catch _ { 0 },
   )
 }
