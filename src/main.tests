@@ -1,5 +1,7 @@
 // These tests run the real main on a simulated machine.
+import time
 import server/scenarios { CommandResult, run_command, start_command }
+import ./sun_model { UnixSeconds, psa_position }
 
 // At this place and time the sun is due south.
 const greenwich = "--latitude 51.5 --longitude 0"
@@ -68,6 +70,39 @@ test "the tilt and the location turn the bearing" with scenarios {
     // It's 9 in the morning there, and the sun is at 112°.
     expect run_command("runs.csv --latitude 51.5 --longitude -45").stdout
       .contains("a      142° SE ")
+  })
+}
+
+type Degrees = Int where 0 <= it < 360
+type Zone = Int where -48 <= it <= 56  // Quarter hours ahead of UTC.
+
+fn local_time(at: Int, zone: Zone) -> Text {
+  clock = time.format(Moment.from_seconds(at + zone * 900)).trim_suffix("Z")
+  sign = if zone < 0 { "-" } else { "+" }
+  "{clock}{sign}{(zone.abs() / 4).zero_pad(2)}:{(zone.abs() % 4 * 15).zero_pad(2)}"
+}
+
+test "a bee that steers by another algorithm's sun is decoded, at any place, time and tilt" (
+  setup: dances.Setup,
+  times: [(UnixSeconds, Zone); 3],
+  truth: Degrees,
+) with scenarios {
+  var input: Text = header
+  for (at, zone) in times {
+    (azimuth, elevation) = psa_position(setup.hive, at)
+
+    // Up to here, the 0.02° between the two algorithms moves the azimuth by under half a degree.
+    if elevation.to_degrees().abs() > 87.0 { return }
+    angle = (F64(truth) - azimuth.to_degrees() + setup.tilt).floor_mod(360.0)
+    input.add("a,{local_time(at, zone)},{angle},1\n")
+  }
+
+  place = "--latitude {setup.hive.latitude} --longitude {setup.hive.longitude}"
+  with_tool(() => {
+    output = run_command("{place} --tilt {setup.tilt}", input).stdout
+    cells = output.lines()[2].words().list()
+    expect (cells[1], cells[3]) == ("{truth}°", "0°")
+    expect output.ends_with("3 accepted, 0 rejected\n")
   })
 }
 

@@ -6,6 +6,7 @@ import extra/space
 import ./dances { Setup }
 import ./runs
 import ./sun
+import ./sun_model { UnixSeconds }
 
 const noon = "2026-06-13T12:00:00Z"
 const header = "dance,time,angle,duration\n"
@@ -20,7 +21,6 @@ type Degrees = Int where 0 <= it < 360
 type Wobble = Int where -30 <= it <= 30
 type Tenths = Int where 1 <= it <= 9
 type Kind = waggle(Wobble) | tight_waggle | return_run(Wobble) | stray(Degrees) | lost_by_tracker
-type UnixSeconds = Int where 0 <= it <= 4_102_444_800  // From 1970 to 2100.
 
 // The run is filmed `delay` seconds after the start, so a dance's runs can be hours apart.
 data Sample { dance: Name, kind: Kind, tenths: Tenths, delay: u16 }
