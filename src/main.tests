@@ -132,6 +132,10 @@ test "a bearing that only half of the runs support is called weak" with scenario
   with_tool(() => {
     output = run_command(greenwich, input: "{sample}\na,{noon},205,1").stdout
     expect output.contains("a      210° SSW ") and output.contains("a      weak bearing")
+
+    // A run that can't be read doesn't disagree.
+    with_unreadable = run_command(greenwich, input: "{sample}\na,{noon},NaN,1").stdout
+    expect with_unreadable.contains("a      210° SSW ") and not with_unreadable.contains("weak")
   })
 }
 
@@ -143,6 +147,33 @@ test "a sun that's down or overhead gets a note, and the bearing is still given"
     tropics = run_command("runs.csv --latitude 27 --longitude 0").stdout
     expect tropics.contains("a      210° SSW ")
     expect tropics.contains("a      the sun was nearly overhead")
+  })
+}
+
+// The sun's declination is 23.22° that noon, so these put it about 0.03° to each side of a limit.
+test "the notes about the sun begin at their limits" with scenarios {
+  (latitude, is_down, is_overhead) = each(
+    ("28.19", false, true),
+    ("28.25", false, false),
+    ("-67.58", false, false),
+    ("-67.64", true, false),
+  )
+
+  with_tool(() => {
+    output = run_command("runs.csv --latitude {latitude} --longitude 0").stdout
+    expect output.contains("a      the sun was down") == is_down
+    expect output.contains("a      the sun was nearly overhead") == is_overhead
+  })
+}
+
+test "one run in the dark gets a note if it's accepted, and not if it's rejected" with scenarios {
+  input = header + "a,{noon},0,1\n".repeat(3) + "a,2026-06-13T00:00:00Z"
+  with_tool(() => {
+    accepted = run_command(greenwich, input: "{input},180,1").stdout
+    expect accepted.contains("4 accepted") and accepted.contains("the sun was down")
+
+    rejected = run_command(greenwich, input: "{input},0,1").stdout
+    expect rejected.contains("3 accepted") and not rejected.contains("Notes")
   })
 }
 

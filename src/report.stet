@@ -6,6 +6,8 @@ import ./compass { Bearing }
 import ./dances { Dance, Decoded, Reason, Rejection }
 
 const blank = "-"
+const sun_was_down = "the sun was down: check the times' offsets and the hive's location"
+const sun_was_overhead = "the sun was nearly overhead, so its azimuth is unreliable"
 const rough_distance = "rough distance: the duration is outside the calibration"
 const no_distance = "no distance: the duration is too far outside the calibration"
 
@@ -58,6 +60,10 @@ fn notes(dance: Dance, calibration: Calibration?) -> List<Text> {
   claim result.has(rough_distance) == (distance_of(dance, calibration) is some(:extrapolated(_)))
   claim result.has(no_distance) == (distance_of(dance, calibration) is some(:unknown))
 
+  // One accepted run beyond either limit is enough for a note, and nothing else gives one.
+  claim result.has(sun_was_down) == dance.accepted.any(run => run.sun.elevation < -0.833)
+  claim result.has(sun_was_overhead) == dance.accepted.any(run => run.sun.elevation > 85.0)
+
   var found = List<Text>()
   if dance.course() is none {
     found.push("no bearing: fewer than {dances.min_runs_for_bearing} runs were accepted")
@@ -65,13 +71,8 @@ fn notes(dance: Dance, calibration: Calibration?) -> List<Text> {
     found.push("weak bearing: half or more of the runs disagree with it")
   }
 
-  if dance.accepted.any(run => run.sun.has_set()) {
-    found.push("the sun was down: check the times' offsets and the hive's location")
-  }
-
-  if dance.accepted.any(run => run.sun.is_nearly_overhead()) {
-    found.push("the sun was nearly overhead, so its azimuth is unreliable")
-  }
+  if dance.accepted.any(run => run.sun.has_set()) { found.push(sun_was_down) }
+  if dance.accepted.any(run => run.sun.is_nearly_overhead()) { found.push(sun_was_overhead) }
 
   match distance_of(dance, calibration) {
     some(:extrapolated(_)) => found.push(rough_distance)

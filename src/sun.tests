@@ -35,6 +35,14 @@ test "the midnight sun is up, and to the north" {
   expect compass.bearing_of(sun.azimuth) == 0 and sun.elevation > 11.0
 }
 
+test "the sun sets below -0.833°, and is nearly overhead above 85°" {
+  azimuth = space.direction(0.0)
+  expect not Position { azimuth, elevation: -0.833 }.has_set()
+  expect Position { azimuth, elevation: (-0.833).nextafter(-90.0) }.has_set()
+  expect not Position { azimuth, elevation: 85.0 }.is_nearly_overhead()
+  expect Position { azimuth, elevation: 85.0.nextafter(90.0) }.is_nearly_overhead()
+}
+
 test "there's an answer at the ends of every range" {
   timestamp = each("0000-01-01T00:00:00Z", "9999-12-31T23:59:59Z")
   sun = seen(each(-90.0, 0.0, 90.0), each(-180.0, 180.0), timestamp)
