@@ -61,6 +61,23 @@ test "decodes a file or standard input" with scenarios {
   })
 }
 
+const readme: Str = embed "../README.md"
+const example_runs: Str = embed "../examples/runs.csv"
+
+// Returns what README.md has between two texts, without the indentation of its code blocks.
+fn readme_between(start: Str, end: Str) -> Text {
+  rest = readme.cut_text(start).1 else panic("README.md has its example")
+  "\n{rest.cut_text(end).0}".replace("\n    ", "\n").trim()
+}
+
+test "README.md's example prints what it says" with scenarios {
+  arguments = readme_between("tmp/main ", "\nprints\n").replace("\\\n", "").words().list().join(" ")
+  stdout = readme_between("\nprints\n", "\nBearings are") + "\n"
+  scenarios.run(main, autostart: false, files: [("examples/runs.csv", example_runs)], () => {
+    expect run_command(arguments) == CommandResult { stdout }
+  })
+}
+
 test "the tilt and the location turn the bearing" with scenarios {
   with_tool(() => {
     expect run_command("runs.csv {greenwich} --tilt -15").stdout.contains("a      225° SW ")

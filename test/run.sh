@@ -33,5 +33,23 @@ expect_text out '210° SSW'
 expect_exit 2 waggle missing.csv
 expect_text err 'no such file or folder'
 
+echo 'a,2026-06-13T12:00:00Z,NaN,1' | cat runs.csv - > damaged.csv
+expect_exit 1 waggle damaged.csv
+expect_text out '4 runs in 1 dance: 3 accepted, 1 rejected'
+expect_text err "1 run couldn't be read"
+
+# A lost report is 3 even with unreadable rows, since 1 would say that it was printed.
+with_closed_output() { "$@" >&-; }
+with_full_disk() { "$@" > /dev/full; }
+for file in runs.csv damaged.csv; do
+  expect_exit 3 with_closed_output waggle "$file"
+  expect_text err 'the output is incomplete'
+
+  if [ -c /dev/full ]; then
+    expect_exit 3 with_full_disk waggle "$file"
+    expect_text err 'the disk is full'
+  fi
+done
+
 expect_exit 0 "$PROGRAM" --help
 expect_text out usage
