@@ -32,6 +32,8 @@
   Two identical rows are two runs.
 - Dances are listed in the order that they first appear, and rejected runs in order of line.
 - A dance with one or two accepted runs still gets a duration and a distance.
+- A mean duration is taken to 15 significant digits, so that one which falls on an end of the
+  calibration counts as inside it. The distance comes from that, and not from the printed duration.
 - A calibration's points may come in any order, but a longer duration must mean a longer distance.
   Where extending it gives less than 0 m, the dance has a note and no distance.
 - A dance gets a note, and keeps its bearing, if an accepted run was filmed with the sun down or

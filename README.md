@@ -49,7 +49,8 @@ The input is a CSV file, or standard input, with a header and these columns in a
 | `--calibration` | Two or more `SECONDS=METERS` points. Straight lines join them, so two points make a linear calibration. A distance beyond the points is marked `~`. Without this option there are no distances |
 
 The exit code is 0 if every row could be read, 1 if the report was printed but lists unreadable rows,
-2 if the options or the whole file were refused, and 3 if the report couldn't be written.
+2 if the options or the whole file were refused, and 3 if the report couldn't be written. It's 141 if
+the reader of a pipe went away.
 
 ## How a dance is decoded
 
@@ -65,20 +66,39 @@ waggle runs for a dance, its bearing will be 180° out.
 
 ## What's proved and what's tested
 
-Proved, for every input:
-- Decoding puts each run that was read in exactly one place: one dance's accepted runs, or the
-  rejected list. Reading the file and printing the report are only tested.
+Proved, for every input on which the program doesn't stop with an internal error:
+- Decoding puts each run that was read in exactly one place: its own dance's accepted runs, or the
+  rejected list under its dance's name. No two dances have one name.
+- A dance's heading is found from all of its readable runs and no others, and it accepts just the
+  runs within 45° of that heading. A `reversed` run is within 45° of the opposite direction, and an
+  `outlier` is within 45° of neither. Those limits allow under a millionth of a degree for rounding.
+  A readable run is `undecided` only if its dance has no line, or neither end of it leads, and an
+  `unreadable` one keeps the problem that was found. Finding the line, and measuring the angle
+  between two directions, are only tested.
+- If a dance has accepted runs, they outnumber its reversed runs, and they outnumber its outliers.
 - A dance has no bearing exactly when it has fewer than three accepted runs. That the accepted runs
   don't cancel out is checked as the program runs.
 - A bearing is a whole number from 0 to 359, and its compass point is nearer to that number than any
   of the other fifteen. The points' names and angles, and the rounding, are only tested.
-- If a dance has accepted runs, they outnumber the runs that it rejected as reversed.
-- A distance is never negative, and only counts as calibrated if the duration lies within the
-  calibration's points. Its value, and the `~` that marks the others, are only tested.
+- A dance has a mean duration exactly when it has accepted runs, and it lies between the shortest
+  and the longest of them. That it's their mean is only tested.
+- A distance is never negative. It counts as calibrated exactly when the duration lies within the
+  calibration's points, ends included, and then it lies between the distances of the points on
+  either side. That it's on the straight line, and its value beyond the ends, are only tested.
+- A duration outside the calibration gets a note that says so, and any distance for it gets a `~`.
+  No other duration gets that note.
+- A dance gets a note about the sun exactly when it was worked out to be more than 0.833° below the
+  horizon, or more than 85° high, for one of its accepted runs.
+
+These proofs start from the runs that were read, and stop at the cells and notes of the report.
 
 Only tested:
+- Reading the options and the file, laying out and printing the report, the notes about a missing or
+  weak bearing, and the exit codes. The example above is one of the tests.
 - The sun's position. It matches two published examples, and is within 0.02° of a second algorithm
   at generated places and times from 1970 to 2100.
-- Turning angles into bearings, telling which runs are reversed or outliers, the means, and that the
-  order of the rows changes no bearing.
-- Size: a million runs take under two seconds and about 260 MB.
+- Turning angles into bearings, at generated places, times and tilts. Each run's verdict, and each
+  dance's bearing, spread and duration, are compared with a plain model's.
+- That the order of the rows changes only the line numbers and the order of the report.
+- Size: a million runs are decoded correctly. Measured by hand, they take under two seconds and
+  about 270 MB.
