@@ -41,6 +41,9 @@ type Group = MapEntry<Text, List<AimedRun>>
 
 // Up on the comb stands for the sun, and clockwise from up is clockwise from the sun.
 fn aim(line: Int, measurement: Measurement, setup: Setup) -> AimedRun {
+  claim result.line == line and result.duration == measurement.duration
+  claim identical(result.sun, sun.position(setup.hive, measurement.filmed))
+
   position = sun.position(setup.hive, measurement.filmed)
   from_vertical = space.direction_from_degrees(measurement.angle - setup.tilt)
   AimedRun {

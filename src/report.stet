@@ -35,6 +35,11 @@ fn distance_text(distance: Distance) -> Text {
 }
 
 fn distance_of(dance: Dance, calibration: Calibration?) -> Distance? {
+  claim match (calibration, dance.mean_duration()) {
+    (some(points), some(seconds)) => result is some(found) and found == points.distance(seconds)
+    else => result is none
+  }
+
   (try calibration).distance(try dance.mean_duration())
 }
 
