@@ -214,10 +214,12 @@ pub fn decode(input: [Run], setup: Setup) -> Decoded {
   Decoded { dances, rejected }
 }
 
+pub fn Dance.has_bearing(self) -> Bool { @accepted.size >= min_runs_for_bearing }
+
 pub fn Dance.course(self) -> Course? {
   claim (result is none) == (@accepted.size < 3)
 
-  if @accepted.size < min_runs_for_bearing { return none }
+  if not @has_bearing() { return none }
   directions = @accepted.map(run => run.direction)
   mean = consensus.mean(directions) else panic("runs that agree can't cancel out")
   Course { bearing: compass.bearing_of(mean), spread: consensus.spread(directions, mean) }

@@ -70,7 +70,7 @@ fn notes(dance: Dance, calibration: Calibration?) -> List<Text> {
   claim result.has(sun_was_overhead) == dance.accepted.any(run => run.sun.elevation > 85.0)
 
   var found = List<Text>()
-  if dance.course() is none {
+  if not dance.has_bearing() {
     found.push("no bearing: fewer than {dances.min_runs_for_bearing} runs were accepted")
   } else if not dance.has_majority() {
     found.push("weak bearing: half or more of the runs disagree with it")
