@@ -241,6 +241,20 @@ test "input that isn't a table of runs is refused" with scenarios {
   })
 }
 
+test "a pair of stray quotes can't hide runs" with scenarios {
+  input = """
+    dance,time,angle,duration,remark
+    a,{noon},20,1,pollen
+    a,{noon},30,1,"
+    a,{noon},40,1,"
+    """
+
+  with_tool(() => {
+    expect run_command(greenwich, input)
+      == refusal("a quoted cell has another run inside it, on line 3 (look for a stray quote)")
+  })
+}
+
 test "a missing or impossible option is refused" with scenarios {
   options = each(
     "--latitude 51.5",
