@@ -1,3 +1,5 @@
+import random
+
 const header = "dance,time,angle,duration\n"
 const midsummer_noon = Moment.from_seconds(1_782_043_200)  // 2026-06-21T12:00:00Z
 
@@ -52,4 +54,62 @@ test "a bad header or broken quoting fails the whole file" {
   expect parse("dance,time,angle\n") fails HeaderError.missing_column("duration")
   expect parse("dance,time,angle,duration,Angle\n") fails HeaderError.repeated_column("angle")
   expect parse("{header}\"a,b\nc") fails csv.ParseError { line: 2, kind: :unclosed_quote }
+}
+
+// The columns can come in any order, so each cell is drawn by its heading.
+table Column | heading: Str | cell: Str {
+  dance      | "dance"      | "a"
+  time       | "time"       | "2026-06-21T12:00:00Z"
+  angle      | "angle"      | "10"
+  duration   | "duration"   | "1.5"
+  remark     | "remark"     | "pollen"
+}
+
+type Slip = before | after | ditto
+data StrayQuote { row: u8, column: u8, slip: Slip }
+type RunCount = Int where 1 <= it <= 4
+
+fn shuffled_columns(seed: u64) -> List<Column> {
+  var columns = Column.all.map(column => column), rng = random.new(seed)
+  rng.shuffle(edit columns)
+  columns
+}
+
+// Returns the header's cells, and then each run's.
+fn table_of(columns: [Column], count: RunCount) -> List<List<Text>> {
+  var rows: List<List<Text>> = [columns.map(column => "{column.heading}")]
+  rows.grow_by(count, columns.map(column => "{column.cell}"))
+  rows
+}
+
+fn text_of(rows: [List<Text>]) -> Text { rows.map(cells => cells.join(",")).join("\n") }
+
+test "wherever two stray quotes fall, every run is listed or the file is refused" (
+  seed: u64,
+  count: RunCount,
+  quotes: [StrayQuote; 2],
+) {
+  var rows = table_of(shuffled_columns(seed), count)
+  for quote in quotes {
+    edit cell = rows[Int(quote.row) % (count + 1)][Int(quote.column) % Column.all.size]
+    cell = match quote.slip {
+      :before => "\"{cell}"
+      :after => "{cell}\""
+      :ditto => "\""
+    }
+  }
+
+  found = parse(text_of(rows)) catch _ { return }
+  expect found.map(run => run.line) == List.filled_by(count, index => index + 2)
+}
+
+test "a remark can run over several lines, in any column" (seed: u64) {
+  columns = shuffled_columns(seed)
+  var rows = table_of(columns, 2)
+  remark = columns.find(:remark) else panic("every column is there")
+  rows[1][remark] = "\"pollen, red,\nthen, at 12:05, 3, more, bees,\n2026-06-21\""
+  expect parse(text_of(rows)) == [
+    Run { line: 2, dance: "a", reading: measured(10.0, 1.5) },
+    Run { line: 5, dance: "a", reading: measured(10.0, 1.5) },
+  ]
 }
