@@ -26,6 +26,8 @@
   and the other rows are still decoded. A time with no offset from UTC is a bad value, and so is a
   duration of 0.
 - Broken quoting, a missing or repeated column, or text that isn't UTF-8 refuses the whole file.
+- A quoted cell may span lines, but not take in another run, as two ditto marks would: that's broken
+  quoting too. A line counts as a run if it has a time, or an angle and a duration, in their columns.
 - Cells are separated by commas, and spaces around them are dropped. Headings may be in any case,
   and other columns are ignored. A row with nothing in it isn't a run.
 - Rows with the same dance name are one dance, however far apart they are in the file or in time.

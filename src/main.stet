@@ -58,6 +58,8 @@ fn main() -> u8 {
       runs.HeaderError(:missing_column(name)) => "the header has no column called {name}"
       runs.HeaderError(:repeated_column(name)) =>
         "the header has more than one column called {name}"
+      runs.StrayQuoteError(stray) =>
+        "a quoted cell has another run inside it, on line {stray.line} (look for a stray quote)"
     })
   }
 

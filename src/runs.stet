@@ -24,6 +24,9 @@ pub data Run { line: Int, dance: Text, reading: Reading }
 
 pub type HeaderError = missing_column(Text) | repeated_column(Text)
 
+// The row that starts on this line has a quoted cell with another run inside it.
+pub data StrayQuoteError { line: Int }
+
 // Where each column is, and how many there are in all.
 data Columns { dance: Size, time: Size, angle: Size, duration: Size, count: Size }
 
@@ -63,15 +66,31 @@ fn Columns.run(self, line: Int, cells: [Text]) -> Run {
   Run { line, dance: cells[@dance].trim(), reading: @reading(cells) }
 }
 
+// Either sign will do, since a stray quote may stand in place of one value.
+fn Columns.looks_like_run(self, line: Str) -> Bool {
+  cells = line.split(',').map(cell => cell.trim())
+  time.parse(cells.get(@time) else "") is not none
+    or [@angle, @duration].all(column => cells.get(column)?.to_float() is not none)
+}
+
+// Two stray quotes, such as ditto marks, are valid CSV: they make one cell of all that's between
+// them. This counts the runs that a person would see on the lines of such a row.
+fn Columns.runs_in_joined_lines(self, cells: [Text]) -> Int {
+  if not cells.any(cell => cell.has('\n')) { return 0 }
+  cells.join(",").lines().count(line => @looks_like_run(line))
+}
+
 // Returns a run for each row after the header, apart from rows that have nothing in them.
 pub fn parse(text: Str) -> List<Run> {
   var reader = csv.reader(text, ',')
   if not reader.next() { fail HeaderError.missing_column("dance") }
   columns = Columns(reader.row)
+  if columns.runs_in_joined_lines(reader.row) > 0 { fail StrayQuoteError { line: reader.line } }
 
   var runs = List<Run>()
   while reader.next() {
     if reader.row.all(cell => cell.is_blank()) { continue }
+    if columns.runs_in_joined_lines(reader.row) > 1 { fail StrayQuoteError { line: reader.line } }
     runs.push(columns.run(reader.line, reader.row))
   }
 

@@ -56,6 +56,12 @@ test "a bad header or broken quoting fails the whole file" {
   expect parse("{header}\"a,b\nc") fails csv.ParseError { line: 2, kind: :unclosed_quote }
 }
 
+test "a stray quote in the header can't take in the first run" {
+  expect parse(
+    "dance,time,angle,duration,\"\n\",2026-06-21T12:00:00Z,0,1,x"
+  ) fails StrayQuoteError { line: 1 }
+}
+
 // The columns can come in any order, so each cell is drawn by its heading.
 table Column | heading: Str | cell: Str {
   dance      | "dance"      | "a"
