@@ -63,6 +63,20 @@ test "rejected runs count toward neither the bearing nor the duration" {
   ]
 }
 
+test "return runs that lean to one side don't bring a stray run in" {
+  dance = one_dance([-5.0, 0.0, 5.0, 0.0, 60.0, 215.0, 220.0, 210.0]).dances[0]
+  expect dance.lines() == [1, 2, 3, 4] and dance.bearing() == 180
+}
+
+test "return runs that lean to one side don't push a good run out" {
+  dance = one_dance([-5.0, 0.0, 5.0, 0.0, 35.0, 140.0, 145.0, 140.0, 145.0]).dances[0]
+  expect dance.lines() == [1, 2, 3, 4, 5] and dance.bearing() == 187
+}
+
+test "two strays that line up don't make a third accepted run" {
+  expect one_dance([0.0, 0.0, 85.0, 265.0]).dances[0].bearing() is none
+}
+
 test "it takes three accepted runs to give a bearing, and not just three runs" {
   dance = one_dance([10.0, 12.0, 190.0]).dances[0]
   expect dance.lines() == [1, 2] and dance.bearing() is none and dance.mean_duration() == 1.0
