@@ -25,6 +25,9 @@ pub type Dance {
   // All of a dance's figures come from these runs, so no return run or outlier is averaged in.
   claim every run in @accepted { agrees(run, @heading) }
 
+  // Runs are judged against the mean of the accepted ones, which is the bearing that the user sees.
+  claim consensus.mean(@accepted.map(run => run.direction)) == @heading
+
 // `spread` is in degrees.
 pub data Course { bearing: Bearing, spread: F64 }
 

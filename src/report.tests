@@ -130,6 +130,28 @@ test "a dance's figures come from just the lines beside it" (
   }
 }
 
+// This knows nothing of how a heading is found. It allows half a degree for the bearing's rounding.
+test "each run's verdict is true of the bearing that's printed for its dance" (
+  samples: List<Sample>,
+  filming: Filming,
+) {
+  printed = filming.report(samples)
+  rejected = rows_under("Rejected runs", printed)
+  for cells in rows_under("Dances", printed) {
+    if cells[1] == "-" { continue }
+    for index, sample in samples {
+      if sample.dance.name != cells[0] { continue }
+      own = sample.bearing(filming.truth) else continue
+      apart = degrees_apart(F64(own), number_before("°", cells[1]))
+      match rejected.first_where(row => row[0] == "{index + 2}").map(row => row[2]) {
+        none => expect apart < 45.500001
+        some(reason) if reason.starts_with("reversed") => expect apart > 134.499999
+        some(reason) => expect reason.starts_with("outlier") and 44.499999 < apart < 135.500001
+      }
+    }
+  }
+}
+
 // Steps 2 and 3 of README.md's "How a dance is decoded", in plain degrees.
 fn model_verdict(bearing: F64, dance: [F64]) -> Text {
   doubled = circular_mean(dance.map(other => 2.0 * other)) else return "undecided"
