@@ -4,8 +4,8 @@
 - **Which way is the camera's tilt measured?** It's taken as the angle that the tracker would give
   to a run straight up the comb, as read off a plumb line, and it's subtracted from every run. A
   camera that looks at the comb from above or from one side isn't corrected for.
-- **What is an outlier?** The spec gives no limit. It's taken as more than 45° from both ends of the
-  line that the dance lies along.
+- **What is an outlier?** The spec gives no limit. It's taken as more than 45° from both the
+  dance's bearing and its opposite.
 - **Which way does a dance point if as many runs go one way as the other?** Nothing in the input
   tells a return run from a waggle run, so all of its runs are rejected, and it gets no bearing.
 - **What form does a calibration take?** It's taken as two or more points, each a duration and a

@@ -56,10 +56,12 @@ the reader of a pipe went away.
 
 1. Each run's bearing is the sun's azimuth at that run's time, plus its angle, minus the tilt.
 2. The dance's line is found by a circular mean of doubled angles, which counts opposite runs alike.
-3. Runs within 45° of the line's more popular end are accepted. Those within 45° of its other end
-   are rejected as `reversed`, and the rest as `outlier`. Unless the accepted runs outnumber each of
-   those two groups, every run is rejected as `undecided`.
-4. With three or more accepted runs, their circular mean is the dance's bearing.
+3. Each end of the line is moved to the circular mean of the runs within 45° of it, until it stays
+   there. The end that then has more such runs is the dance's heading.
+4. Runs within 45° of the heading are accepted. Those within 45° of the opposite direction are
+   rejected as `reversed`, and the rest as `outlier`. If the two ends tie, or the accepted runs
+   don't outnumber each of those two groups, every run is rejected as `undecided`.
+5. With three or more accepted runs, the heading, which is their circular mean, is the bearing.
 
 Only their numbers tell return runs from waggle runs. If the tracker reports more return runs than
 waggle runs for a dance, its bearing will be 180° out.
@@ -75,9 +77,9 @@ Proved, for every input on which the program doesn't stop with an internal error
   A readable run is `undecided` only if its dance has no line, or neither end of it leads, and an
   `unreadable` one keeps the problem that was found. Finding the line, and measuring the angle
   between two directions, are only tested.
+- That heading is the mean of the accepted runs, and it's what is rounded to give the bearing.
 - If a dance has accepted runs, they outnumber its reversed runs, and they outnumber its outliers.
-- A dance has no bearing exactly when it has fewer than three accepted runs. That the accepted runs
-  don't cancel out is checked as the program runs.
+- A dance has no bearing exactly when it has fewer than three accepted runs.
 - A bearing is a whole number from 0 to 359, and its compass point is nearer to that number than any
   of the other fifteen. The points' names and angles, and the rounding, are only tested.
 - A dance has a mean duration exactly when it has accepted runs, and it lies between the shortest

@@ -37,6 +37,11 @@ spec fn agrees(run: AimedRun, heading: Direction?) -> Bool {
   heading is some(agreed) and consensus.fit(run.direction, agreed) == :agrees
 }
 
+spec fn agreeing(directions: [Direction], heading: Direction?) -> [Direction] {
+  agreed = heading else return []
+  directions.filter(direction => consensus.fit(direction, agreed) == :agrees)
+}
+
 spec fn is_sifted_from(candidates: [AimedRun], dance: Dance) -> Bool {
   identical(dance.heading, consensus.find_heading(candidates.map(run => run.direction)))
     and identical(dance.accepted, candidates.filter(run => agrees(run, dance.heading)))

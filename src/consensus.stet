@@ -5,7 +5,7 @@ import vectors { vec2 }
 import extra/space
 import ./compass { Direction }
 
-// How far a run may be from the dance's line, in degrees.
+// How far a run may be from the dance's heading, or from its opposite, in degrees.
 const tolerance = 45.0
 
 // Anything smaller is rounding error, which mustn't decide a run's fate.
@@ -50,39 +50,83 @@ fn axis(directions: [Direction]) -> Direction? {
   space.direction(space.angle_of(doubled) / 2.0)
 }
 
+// Returns the mean of the directions that agree with a heading.
+pub fn center_of(directions: [Direction], heading: Direction) -> Direction? {
+  mean(directions.filter(direction => fit(direction, heading) == :agrees))
+}
+
+// Moves a heading to the center of the runs that agree with it, until it stays there. Return runs
+// and outliers pull the line aside, and this takes their pull away.
+fn settle(directions: [Direction], start: Direction) -> Direction? {
+  claim if result is some(heading) { center_of(directions, heading) == heading }
+
+  // Each move fits the runs better, so only rounding could lead back to an earlier heading.
+  var heading = start, tried = List<Direction>()
+  while not tried.has(heading) {
+    center = try center_of(directions, heading)
+    if center == heading { return heading }
+    tried.push(heading)
+    heading = center
+  }
+
+  none
+}
+
 fn count_fitting(directions: [Direction], heading: Direction, wanted: Fit) -> Int {
   directions.count(direction => fit(direction, heading) == wanted)
 }
 
-fn has_most_support(directions: [Direction], heading: Direction) -> Bool {
-  claim result == leads(directions, heading)
+// Where runs are spread all around, both ends of the line can settle on one heading.
+fn has_most_support(directions: [Direction], end: Direction?, other_end: Direction?) -> Bool {
+  claim result == wins(directions, end, other_end)
 
+  heading = end else return false
   agreeing = count_fitting(directions, heading, :agrees)
+  if other_end is some(rival) and rival != heading {
+    if count_fitting(directions, rival, :agrees) >= agreeing { return false }
+  }
+
   agreeing > count_fitting(directions, heading, :reversed)
     and agreeing > count_fitting(directions, heading, :outlier)
 }
 
+spec fn support(directions: [Direction], heading: Direction) -> Int {
+  directions.count(direction => fit(direction, heading) == :agrees)
+}
+
 spec fn leads(directions: [Direction], heading: Direction) -> Bool {
-  agreeing = directions.count(direction => fit(direction, heading) == :agrees)
+  agreeing = support(directions, heading)
   agreeing > directions.count(direction => fit(direction, heading) == :reversed)
     and agreeing > directions.count(direction => fit(direction, heading) == :outlier)
 }
 
-// Returns the end of the dance's line that most runs point to. It's none if the runs that agree
-// with it wouldn't outnumber the reversed ones, and also the outliers, as the choice would be a
-// guess.
-pub fn find_heading(directions: [Direction]) -> Direction? {
-  claim if result is some(heading) { leads(directions, heading) }
+spec fn wins(directions: [Direction], end: Direction?, other_end: Direction?) -> Bool {
+  end is some(heading)
+    and leads(directions, heading)
+    and (if other_end is some(rival) {
+      rival == heading or support(directions, heading) > support(directions, rival)
+    })
+}
 
-  // It gives up only if there's no line, or if neither of its ends leads.
+// Settles both ends of the dance's line, and returns the one that more runs agree with. It's none
+// in a tie, or if those runs wouldn't outnumber the reversed ones, and also the outliers, as the
+// choice would be a guess.
+pub fn find_heading(directions: [Direction]) -> Direction? {
+  claim if result is some(heading) {
+    leads(directions, heading) and center_of(directions, heading) == heading
+  }
+
+  // It gives up only if there's no line, or if neither of its ends wins.
   claim if result is none and axis(directions) is some(end) {
-    not leads(directions, end) and not leads(directions, end.scale(-1.0))
+    not wins(directions, settle(directions, end), settle(directions, end.scale(-1.0)))
+      and not wins(directions, settle(directions, end.scale(-1.0)), settle(directions, end))
   }
 
   line = try axis(directions)
-  if has_most_support(directions, line) { return line }
-  opposite = line.scale(-1.0)
-  if has_most_support(directions, opposite) { opposite } else { none }
+  end = settle(directions, line)
+  other_end = settle(directions, line.scale(-1.0))
+  if has_most_support(directions, end, other_end) { return end }
+  if has_most_support(directions, other_end, end) { other_end } else { none }
 }
 
 // Returns the root mean square of the directions' angles from `center`, in degrees.

@@ -51,6 +51,16 @@ test "a toss-up has no heading" {
   expect verdicts([0, 0, 0, 60, 60, 60, 120, 120, 120].map(angle => angle + turn)) == "undecided"
 }
 
+test "a stray run doesn't decide a toss-up between groups that aren't quite opposite" {
+  turn = each(0..360)
+  expect verdicts([0, 0, 0, 65, 220, 225, 230].map(angle => angle + turn)) == "undecided"
+}
+
+test "it's no toss-up if both ends of the line settle on the same runs" {
+  expect verdicts([-105, -80, -70, -45, -25, -25, -10, -5, -5, 0, 5, 10, 20, 50, 65, 80, 125])
+    == "OOOAAAAAAAAAAOOOO"
+}
+
 test "outliers that line up don't beat a larger group" {
   expect verdicts([0, 0, 0, 0, 90, 90, 90, 270, 270]) == "undecided"
 }

@@ -19,14 +19,16 @@ pub data AimedRun { line: Int, direction: Direction, duration: Seconds, sun: sun
 pub type Dance {
   pub readonly name: Text,
   pub readonly accepted: List<AimedRun>,
-  readable_runs: Size,             // Whether accepted or not.
-  heading: ProofOnly<Direction?>,  // What its runs were judged against, or none if it's undecided.
+  readable_runs: Size,  // Whether accepted or not.
+  heading: Direction?,  // What its runs were judged against, or none if it's undecided.
 }
   // All of a dance's figures come from these runs, so no return run or outlier is averaged in.
   claim every run in @accepted { agrees(run, @heading) }
 
   // Runs are judged against the mean of the accepted ones, which is the bearing that the user sees.
-  claim consensus.mean(@accepted.map(run => run.direction)) == @heading
+  claim if @heading is some(heading) {
+    consensus.mean(@accepted.map(run => run.direction)) == heading
+  }
 
 // `spread` is in degrees.
 pub data Course { bearing: Bearing, spread: F64 }
@@ -84,6 +86,7 @@ fn sift(name: Str, candidates: [AimedRun]) -> (Dance, List<Rejection>) {
   var accepted = List<AimedRun>(), rejected = List<Rejection>()
   for at, run in candidates {
     invariant identical(accepted, candidates[..at].filter(other => agrees(other, heading)))
+    invariant identical(accepted.map(other => other.direction), agreeing(directions[..at], heading))
     invariant accepted.size == count_fitting(directions[..at], heading, :agrees)
     invariant count_reversed(rejected, name) == count_fitting(directions[..at], heading, :reversed)
     invariant count_outliers(rejected, name) == count_fitting(directions[..at], heading, :outlier)
@@ -102,7 +105,7 @@ fn sift(name: Str, candidates: [AimedRun]) -> (Dance, List<Rejection>) {
     }
   }
 
-  (Dance { name, accepted, readable_runs: candidates.size, heading: proof_only(heading) }, rejected)
+  (Dance { name, accepted, readable_runs: candidates.size, heading }, rejected)
 }
 
 // Returns each dance's readable runs, and the rejections of those that couldn't be read.
@@ -221,11 +224,14 @@ pub fn Dance.has_bearing(self) -> Bool { @accepted.size >= min_runs_for_bearing 
 
 pub fn Dance.course(self) -> Course? {
   claim (result is none) == (@accepted.size < 3)
+  claim if result is some(course) {
+    @heading is some(heading) and course.bearing == compass.bearing_of(heading)
+  }
 
   if not @has_bearing() { return none }
+  heading = @heading else panic("accepted runs agree with a heading")
   directions = @accepted.map(run => run.direction)
-  mean = consensus.mean(directions) else panic("runs that agree can't cancel out")
-  Course { bearing: compass.bearing_of(mean), spread: consensus.spread(directions, mean) }
+  Course { bearing: compass.bearing_of(heading), spread: consensus.spread(directions, heading) }
 }
 
 // Among scattered runs, a few can agree by chance.

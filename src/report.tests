@@ -152,18 +152,30 @@ test "each run's verdict is true of the bearing that's printed for its dance" (
   }
 }
 
-// Steps 2 and 3 of README.md's "How a dance is decoded", in plain degrees.
+// These follow README.md's "How a dance is decoded", in plain degrees.
+fn model_group(start: F64, dance: [F64]) -> List<F64> {
+  var group = dance.filter(other => is_near(other, start))
+  loop {
+    center = circular_mean(group) else return []
+    next = dance.filter(other => is_near(other, center))
+    if next == group { return group }
+    group = next
+  }
+}
+
 fn model_verdict(bearing: F64, dance: [F64]) -> Text {
   doubled = circular_mean(dance.map(other => 2.0 * other)) else return "undecided"
-  for end in [doubled / 2.0, doubled / 2.0 + 180.0] {
-    along = dance.count(other => is_near(other, end))
-    against = dance.count(other => is_near(other, end + 180.0))
-    if along <= against or along <= dance.size - along - against { continue }
-    if is_near(bearing, end) { return "accepted" }
-    return if is_near(bearing, end + 180.0) { "reversed" } else { "outlier" }
-  }
+  groups = [0.0, 180.0]
+    .map(turn => model_group(doubled / 2.0 + turn, dance))
+    .sorted_by(group => group.size)
+  if groups[0].size == groups[1].size and groups[0] != groups[1] { return "undecided" }
 
-  "undecided"
+  heading = circular_mean(groups[1]) else return "undecided"
+  along = groups[1].size
+  against = dance.count(other => is_near(other, heading + 180.0))
+  if along <= against or along <= dance.size - along - against { return "undecided" }
+  if is_near(bearing, heading) { return "accepted" }
+  if is_near(bearing, heading + 180.0) { "reversed" } else { "outlier" }
 }
 
 fn is_near(a: F64, b: F64) -> Bool { degrees_apart(a, b) < 45.00000001 }
