@@ -226,6 +226,25 @@ test "a dance's name can't break its row" with scenarios {
   })
 }
 
+test "a space that can't be seen, or the way an accent was typed, doesn't split a dance"
+    with scenarios {
+  name = each("\u{e9}\u{a0}", "\u{3000}\u{e9}", "e\u{301}")
+  input = header + "\u{e9},{noon},0,1\n".repeat(2) + "{name},{noon},0,1"
+  with_tool(() => {
+    output = run_command(greenwich, input).stdout
+    expect output.contains("\n\u{e9}      180° S ") and output.contains("3 runs in 1 dance:")
+  })
+}
+
+test "a row whose name is blank makes no dance" with scenarios {
+  name = each("\u{a0}", "\u{200b}", "\u{feff}")
+  with_tool(() => {
+    expect run_command(greenwich, input: "{header}{name},{noon},0,1").stdout.ends_with(
+      "-      unreadable: the dance has no name\n\n1 run in 0 dances: 0 accepted, 1 rejected\n"
+    )
+  })
+}
+
 test "input that isn't a table of runs is refused" with scenarios {
   with_tool(() => {
     expect run_command("x {greenwich}") == refusal("\"x\": no such file or folder")

@@ -20,6 +20,12 @@ test "columns are found by name, as a spreadsheet saves them" {
   expect parse(text) == [Run { line: 2, dance: "a, b", reading: measured(10.0, 2.0) }]
 }
 
+test "any kind of space around a heading or a value is dropped" {
+  space = each("\t", "\u{a0}", "\u{202f}", "\u{3000}")
+  text = "{header}a,2026-06-21T12:00:00Z,10,2".replace(",", "{space},{space}") + space
+  expect parse(text) == [Run { line: 2, dance: "a", reading: measured(10.0, 2.0) }]
+}
+
 test "empty rows aren't runs, but they count as lines" {
   expect parse("{header}\n,,,\n \nx\n\"y\nz\",,,\nw").map(run => run.line) == [5, 6, 8]
 }
