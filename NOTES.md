@@ -28,10 +28,11 @@
 - Broken quoting, a missing or repeated column, or text that isn't UTF-8 refuses the whole file.
 - A quoted cell may span lines, but not take in another run, as two ditto marks would: that's broken
   quoting too. A line counts as a run if it has a time, or an angle and a duration, in their columns.
-- Cells are separated by commas, and spaces around them are dropped. Headings may be in any case,
-  and other columns are ignored. A row with nothing in it isn't a run.
+- Cells are separated by commas, and any kind of space around a value is dropped. A space outside a
+  cell's quotes is broken quoting. Headings may be in any case, and other columns are ignored. A row
+  with nothing in it isn't a run.
 - Rows with the same dance name are one dance, however far apart they are in the file or in time.
-  Two identical rows are two runs.
+  A name's case counts, but not how its accents were typed. Two identical rows are two runs.
 - Dances are listed in the order that they first appear, and rejected runs in order of line.
 - A dance with one or two accepted runs still gets a duration and a distance.
 - A mean duration is taken to 15 significant digits, so that one which falls on an end of the

@@ -1,4 +1,5 @@
 // Turns a waggle run's duration into a distance, along straight lines between the user's points.
+import unicode
 
 pub type Amount = F64 where 0.0 <= it <= F64.max_value()
 
@@ -18,7 +19,7 @@ fn is_rising(points: [Point]) -> Bool {
 }
 
 // Adding 0 turns -0 into 0, so that no distance is printed with a minus sign.
-fn parse_amount(text: Str) -> Amount? { Amount.of((try text.trim().to_float()) + 0.0) }
+fn parse_amount(text: Str) -> Amount? { Amount.of((try unicode.trim(text).to_float()) + 0.0) }
 
 fn parse_point(text: Str) -> Point? {
   (seconds, meters) = text.cut('=')

@@ -41,6 +41,10 @@ test "points may come in any order, and one may be the origin" {
   expect Calibration.read("2=1000,0=0").map(read => "{read}") == "0=0,2=1000"
 }
 
+test "any kind of space around a number is dropped" {
+  expect distance_by("0=0,\u{a0}2\u{202f}=\t1000", 0.5) == :calibrated(250.0)
+}
+
 test "a calibration needs two points that rise together" {
   expect Calibration.read(each("", "1=100", "1=100,", "1,2", "1=100,2=x", "1=-5,2=100")) is none
   expect Calibration.read(each("1=100,1=200", "1=100,2=100", "1=200,2=100", "1=1,2=inf")) is none

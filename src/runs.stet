@@ -2,6 +2,7 @@
 // can be listed as rejected.
 import csv
 import time
+import unicode
 
 // Degrees clockwise from the top of the picture. Trackers count from -180 or from 0.
 pub type Angle = F64 where -360.0 <= it <= 360.0, "has to be from -360 to 360"
@@ -31,7 +32,7 @@ pub data StrayQuoteError { line: Int }
 data Columns { dance: Size, time: Size, angle: Size, duration: Size, count: Size }
 
 fn find_column(header: [Text], name: Str) -> Size {
-  names = header.map(cell => cell.trim().lower_ascii())
+  names = header.map(cell => unicode.trim(cell).lower_ascii())
   if names.count(other => other == name) > 1 { fail HeaderError.repeated_column(name) }
   names.find_where(other => other == name) else fail HeaderError.missing_column(name)
 }
@@ -46,14 +47,19 @@ fn Columns.new(header: [Text]) -> Columns {
   }
 }
 
+// An accent can be typed as part of its letter or after it, and the name is the same either way.
+fn dance_name(cell: Str) -> Text {
+  if cell.is_blank() { "" } else { unicode.nfc(unicode.trim(cell)) }
+}
+
 fn parse_angle(text: Str) -> Angle? { Angle.of(try text.to_float()) }
 fn parse_seconds(text: Str) -> Seconds? { Seconds.of(try text.to_float()) }
 
 fn Columns.reading(self, cells: [Text]) -> Reading {
   if cells[@dance].is_blank() { return :unreadable(:no_dance) }
-  filmed = time.parse(cells[@time].trim()) else return :unreadable(:bad_time)
-  angle = parse_angle(cells[@angle].trim()) else return :unreadable(:bad_angle)
-  duration = parse_seconds(cells[@duration].trim()) else return :unreadable(:bad_duration)
+  filmed = time.parse(unicode.trim(cells[@time])) else return :unreadable(:bad_time)
+  angle = parse_angle(unicode.trim(cells[@angle])) else return :unreadable(:bad_angle)
+  duration = parse_seconds(unicode.trim(cells[@duration])) else return :unreadable(:bad_duration)
   :measured(Measurement { filmed, angle, duration })
 }
 
@@ -63,12 +69,12 @@ fn Columns.run(self, line: Int, cells: [Text]) -> Run {
     return Run { line, dance: "", reading: :unreadable(:wrong_cell_count) }
   }
 
-  Run { line, dance: cells[@dance].trim(), reading: @reading(cells) }
+  Run { line, dance: dance_name(cells[@dance]), reading: @reading(cells) }
 }
 
 // Either sign will do, since a stray quote may stand in place of one value.
 fn Columns.looks_like_run(self, line: Str) -> Bool {
-  cells = line.split(',').map(cell => cell.trim())
+  cells = line.split(',').map(cell => unicode.trim(cell))
   time.parse(cells.get(@time) else "") is not none
     or [@angle, @duration].all(column => cells.get(column)?.to_float() is not none)
 }
