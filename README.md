@@ -71,13 +71,12 @@ waggle runs for a dance, its bearing will be 180° out.
 Proved, for every input on which the program doesn't stop with an internal error:
 - Decoding puts each run that was read in exactly one place: its own dance's accepted runs, or the
   rejected list under its dance's name. No two dances have one name.
-- A dance's heading is found from all of its readable runs and no others, and it accepts just the
-  runs within 45° of that heading. A `reversed` run is within 45° of the opposite direction, and an
-  `outlier` is within 45° of neither. Those limits allow under a millionth of a degree for rounding.
-  A readable run is `undecided` only if its dance has no line, or neither end of it leads, and an
-  `unreadable` one keeps the problem that was found. Finding the line, and measuring the angle
-  between two directions, are only tested.
-- That heading is the mean of the accepted runs, and it's what is rounded to give the bearing.
+- A dance is judged on all of its readable runs and no others, and accepts just those within 45° of
+  its heading. A `reversed` run is within 45° of the opposite direction, and an `outlier` is within
+  45° of neither. Those limits allow under a millionth of a degree for rounding. An `unreadable` run
+  keeps the problem that was found.
+- The bearing is that heading, rounded, and the heading is the mean of the accepted runs. The search
+  checks the second part on every call, and gives no heading that fails it.
 - If a dance has accepted runs, they outnumber its reversed runs, and they outnumber its outliers.
 - A dance has no bearing exactly when it has fewer than three accepted runs.
 - A bearing is a whole number from 0 to 359, and its compass point is nearer to that number than any
@@ -92,15 +91,19 @@ Proved, for every input on which the program doesn't stop with an internal error
 - A dance gets a note about the sun exactly when it was worked out to be more than 0.833° below the
   horizon, or more than 85° high, for one of its accepted runs.
 
-These proofs start from the runs that were read, and stop at the cells and notes of the report.
+These proofs start from the runs that were read. Of what's printed, they cover only the `~` and the
+notes that they name.
 
 Only tested:
-- Reading the options and the file, laying out and printing the report, the notes about a missing or
-  weak bearing, and the exit codes. The example above is one of the tests.
+- Reading the options and the file, and so that every row becomes a run. Writing the runs and figures
+  into the report, the notes about a missing or weak bearing, and the exit codes. The example above
+  is one of the tests.
+- That a clear dance gets a heading, and the right one, and that a toss-up is `undecided`. The
+  arithmetic of a circular mean, and of the angle between two directions.
 - The sun's position. It matches two published examples, and is within 0.02° of a second algorithm
   at generated places and times from 1970 to 2100.
 - Turning angles into bearings, at generated places, times and tilts. Each run's verdict, and each
   dance's bearing, spread and duration, are compared with a plain model's.
 - That the order of the rows changes only the line numbers and the order of the report.
 - Size: a million runs are decoded correctly. Measured by hand, they take under two seconds and
-  about 270 MB.
+  about 280 MB. A million scattered runs under one name are much slower, and took 35 seconds.
