@@ -8,6 +8,16 @@
   dance's bearing and its opposite.
 - **Which way does a dance point if as many runs go one way as the other?** Nothing in the input
   tells a return run from a waggle run, so all of its runs are rejected, and it gets no bearing.
+- **Should a narrow lead be trusted?** Three waggle runs and four return runs give a bearing that's
+  180° out, with no note. A note for a lead of one would catch that, but it would also appear on
+  every dance from a tracker that reports each return.
+- **Can one name stand for two dances?** It's taken that it can't. If a tracker starts its numbers
+  again in each video and the files are joined, dances a week apart are averaged with no note. A
+  long gap in time could bring a note, or start a new dance.
+- **Is a dance in two clusters one dance?** Three runs at 0° and three at 80° give 40°, with a spread
+  of 40° and no note, since bees do alternate from side to side. A wide spread could bring a note.
+- **Can a duration be an outlier?** Only directions are judged, so runs of 0.9, 1, 1.1 and 12 s give
+  the distance for 3.75 s, with no note. Such a run could be rejected, or bring a note.
 - **What form does a calibration take?** It's taken as two or more points, each a duration and a
   distance, joined by straight lines.
 
@@ -32,7 +42,11 @@
   cell's quotes is broken quoting. Headings may be in any case, and other columns are ignored. A row
   with nothing in it isn't a run.
 - Rows with the same dance name are one dance, however far apart they are in the file or in time.
-  A name's case counts, but not how its accents were typed. Two identical rows are two runs.
+  A name's case counts, and so does a character of no width, but not how an accent was typed. Two
+  identical rows are two runs.
+- The header is the first line that isn't empty. A later copy of it is an `unreadable` run, and the
+  rows below it are still read by the first one's order of columns.
+- If an option is given twice, the last one counts.
 - Dances are listed in the order that they first appear, and rejected runs in order of line.
 - A dance with one or two accepted runs still gets a duration and a distance.
 - A mean duration is taken to 15 significant digits, so that one which falls on an end of the
