@@ -298,3 +298,72 @@ test "a reader that goes away ends the tool with 141" with scenarios {
     expect process.wait_for_exit(1m) == 141
   })
 }
+
+const calibrated = "{greenwich} --calibration 0.5=200,4=3700"
+
+test "the rows below a second header are read by its columns" with scenarios {
+  input = """
+    {header}a,2026-06-13T12:00:00Z,88,1
+    a,2026-06-13T12:00:02Z,90,1
+    a,2026-06-13T12:00:04Z,92,1
+    dance,time,duration,angle
+    b,2026-06-13T12:00:10Z,1,88
+    b,2026-06-13T12:00:12Z,1,90
+    b,2026-06-13T12:00:14Z,1,92
+    """
+
+  stdout = """
+    Dances
+    dance  bearing  spread  duration  distance  runs  lines
+    a      270° W       2°    1.00 s     700 m     3  2 3 4
+    b      270° W       2°    1.00 s     700 m     3  6 7 8
+
+    6 runs in 2 dances: 6 accepted, 0 rejected
+
+    """
+
+  with_tool(() => {
+    expect run_command(calibrated, input) == CommandResult { stdout }
+  })
+}
+
+test "a later header is matched as the first is, and a dance can go on below it" with scenarios {
+  input = """
+    {header}a,2026-06-13T12:00:00Z,88,1
+    a,2026-06-13T12:00:02Z,90,1
+    {header}a,2026-06-13T12:00:04Z,92,1
+    \u{feff}Angle, Dance ,video,Time,duration
+    -92,b,v3,2026-06-13T12:00:10Z,2
+    -90,b,v3,2026-06-13T12:00:12Z,2
+    -88,b,v3,2026-06-13T12:00:14Z,2
+    """
+
+  stdout = """
+    Dances
+    dance  bearing  spread  duration  distance  runs  lines
+    a      270° W       2°    1.00 s     700 m     3  2 3 5
+    b      90° E        2°    2.00 s    1700 m     3  7 8 9
+
+    6 runs in 2 dances: 6 accepted, 0 rejected
+
+    """
+
+  with_tool(() => {
+    expect run_command(calibrated, input) == CommandResult { stdout }
+  })
+}
+
+test "a later header that repeats a name refuses the file" with scenarios {
+  input = """
+    {header}a,2026-06-13T12:00:00Z,88,1
+    a,2026-06-13T12:00:02Z,90,1
+    a,2026-06-13T12:00:04Z,92,1
+    dance,time,angle,duration,angle
+    b,2026-06-13T12:00:10Z,90,1,45
+    """
+
+  with_tool(() => {
+    expect run_command(greenwich, input)
+      == refusal("the header has more than one column called angle")
+  })
+}
