@@ -96,20 +96,22 @@ fn table_of(columns: [Column], count: RunCount) -> List<List<Text>> {
 
 fn text_of(rows: [List<Text>]) -> Text { rows.map(cells => cells.join(",")).join("\n") }
 
+fn StrayQuote.put_in(self, edit cells: List<Text>) {
+  edit cell = cells[Int(@column) % cells.size]
+  cell = match @slip {
+    :before => "\"{cell}"
+    :after => "{cell}\""
+    :ditto => "\""
+  }
+}
+
 test "wherever two stray quotes fall, every run is listed or the file is refused" (
   seed: u64,
   count: RunCount,
   quotes: [StrayQuote; 2],
 ) {
   var rows = table_of(shuffled_columns(seed), count)
-  for quote in quotes {
-    edit cell = rows[Int(quote.row) % (count + 1)][Int(quote.column) % Column.all.size]
-    cell = match quote.slip {
-      :before => "\"{cell}"
-      :after => "{cell}\""
-      :ditto => "\""
-    }
-  }
+  for quote in quotes { quote.put_in(edit rows[Int(quote.row) % (count + 1)]) }
 
   found = parse(text_of(rows)) catch _ { return }
   expect found.map(run => run.line) == List.filled_by(count, index => index + 2)
@@ -124,4 +126,57 @@ test "a remark can run over several lines, in any column" (seed: u64) {
     Run { line: 2, dance: "a", reading: measured(10.0, 1.5) },
     Run { line: 5, dance: "a", reading: measured(10.0, 1.5) },
   ]
+}
+
+test "stray quotes in the runs of two joined files lose no run between them" (
+  seeds: [u64; 2],
+  count: RunCount,
+  quotes: [StrayQuote; 2],
+) {
+  var rows = List<List<Text>>()
+  for index, quote in quotes {
+    var own = table_of(shuffled_columns(seeds[index]), count)
+    quote.put_in(edit own[Int(quote.row) % count + 1])
+    rows.append(own)
+  }
+
+  found = parse(text_of(rows)) catch _ { return }
+  expect found.size == 2 * count
+}
+
+// The ways in which one program's file differs from another's.
+data Export {
+  seed: u64,
+  count: RunCount,
+  has_remarks: Bool,
+  has_byte_order_mark: Bool,
+  has_blank_first_line: Bool,
+  has_capitals: Bool,
+  has_quotes: Bool,
+  has_crlf: Bool,
+}
+
+fn Export.text(self) -> Text {
+  columns = shuffled_columns(@seed).filter(column => @has_remarks or column != :remark)
+  var rows = table_of(columns, @count)
+  if @has_capitals { rows[0] = rows[0].map(cell => " {cell.upper_ascii()} ") }
+  if @has_quotes { rows = rows.map(cells => cells.map(cell => "\"{cell}\"")) }
+
+  var text = text_of(rows) + "\n"
+  if @has_blank_first_line { text.insert(0, "\n") }
+  if @has_byte_order_mark { text.insert(0, "\u{feff}") }
+  if @has_crlf { text.replace("\n", "\r\n") } else { text }
+}
+
+test "joined files give the runs that each gives alone, and the lines run on" (
+  exports: [Export; 3],
+) {
+  var joined = "", expected = List<Run>()
+  for export in exports {
+    lines_above = joined.count("\n")
+    expected.append(parse(export.text()).map(run => Run { ..run, line: lines_above + run.line }))
+    joined.add(export.text())
+  }
+
+  expect parse(joined) == expected
 }
