@@ -30,6 +30,8 @@
 5. A return run or an outlier is never averaged in, to the bearing or to the distance.
 6. I'm never sent the wrong way by a toss-up between two directions, or by the order of my rows.
 7. I'm never given a negative distance, or one from outside my calibration without being told.
+8. Files that can each be read give the same dances and figures when I put one's lines after the
+   other's, whatever the order of their columns, so long as they share no dance name.
 
 ## Other rules that a user would notice
 - A row with a bad value, no dance name or the wrong number of cells is rejected as `unreadable`,
@@ -44,8 +46,8 @@
 - Rows with the same dance name are one dance, however far apart they are in the file or in time.
   A name's case counts, and so does a character of no width, but not how an accent was typed. Two
   identical rows are two runs.
-- The header is the first line that isn't empty. A later copy of it is an `unreadable` run, and the
-  rows below it are still read by the first one's order of columns.
+- The first header is the first line that isn't empty. A later one that repeats one of the four
+  names refuses the whole file. A later row that lacks one of them is a run, and changes no columns.
 - If an option is given twice, the last one counts.
 - Dances are listed in the order that they first appear, and rejected runs in order of line.
 - A dance with one or two accepted runs still gets a duration and a distance.

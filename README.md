@@ -42,6 +42,9 @@ The input is a CSV file, or standard input, with a header and these columns in a
 | `angle` | Degrees clockwise from the top of the picture, facing the comb, from -360 to 360 |
 | `duration` | Seconds |
 
+You can join files, by putting one's lines after the other's. A later row that has all four names
+among its cells is a new header, and the rows below it are read by its columns. Line numbers run on.
+
 | Option | What it takes |
 |-|-|
 | `--latitude`, `--longitude` | The hive's location in degrees. South and west are negative |
@@ -98,6 +101,7 @@ Only tested:
 - Reading the options and the file, and so that every row becomes a run. Writing the runs and figures
   into the report, the notes about a missing or weak bearing, and the exit codes. The example above
   is one of the tests.
+- That joined files give the runs that each gives alone.
 - That a clear dance gets a heading, and the right one, and that a toss-up is `undecided`. The
   arithmetic of a circular mean, and of the angle between two directions.
 - The sun's position. It matches two published examples, and is within 0.02° of a second algorithm

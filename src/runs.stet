@@ -31,10 +31,13 @@ pub data StrayQuoteError { line: Int }
 // Where each column is, and how many there are in all.
 data Columns { dance: Size, time: Size, angle: Size, duration: Size, count: Size }
 
+const byte_order_mark = "\u{feff}"
+
+fn is_heading(cell: Str, name: Str) -> Bool { unicode.trim(cell).equals_no_case_ascii(name) }
+
 fn find_column(header: [Text], name: Str) -> Size {
-  names = header.map(cell => unicode.trim(cell).lower_ascii())
-  if names.count(other => other == name) > 1 { fail HeaderError.repeated_column(name) }
-  names.find_where(other => other == name) else fail HeaderError.missing_column(name)
+  if header.count(cell => is_heading(cell, name)) > 1 { fail HeaderError.repeated_column(name) }
+  header.find_where(cell => is_heading(cell, name)) else fail HeaderError.missing_column(name)
 }
 
 fn Columns.new(header: [Text]) -> Columns {
@@ -45,6 +48,37 @@ fn Columns.new(header: [Text]) -> Columns {
     duration: find_column(header, "duration"),
     count: header.size,
   }
+}
+
+// Returns the columns that a later row names, or none if it isn't a header.
+fn later_header(cells: [Text]) -> Columns? {
+  first = (try cells.first()).trim_prefix(byte_order_mark)
+  for name in ["dance", "time", "angle", "duration"] {
+    if not (is_heading(first, name) or cells[1..].any(cell => is_heading(cell, name))) {
+      return none
+    }
+  }
+
+  Columns([first] + cells[1..])
+}
+
+fn starts_with_header(text: Str) -> Bool {
+  var reader = csv.reader(text, ',')
+  (reader.next() catch _ { false }) and later_header(reader.row) is not none
+}
+
+// The CSV reader skips a byte order mark only at the start of its text. Anywhere else, it takes a
+// quote after the mark for broken quoting.
+fn without_marks_before_headers(text: Str) -> Text {
+  var kept = "", rest = text
+  while rest.cut_text("\n{byte_order_mark}") is (before, some(after)) {
+    kept.add(before)
+    kept.add(if starts_with_header(after) { "\n" } else { "\n{byte_order_mark}" })
+    rest = after
+  }
+
+  kept.add(rest)
+  kept
 }
 
 // An accent can be typed as part of its letter or after it, and the name is the same either way.
@@ -80,22 +114,41 @@ fn Columns.looks_like_run(self, line: Str) -> Bool {
 }
 
 // Two stray quotes, such as ditto marks, are valid CSV: they make one cell of all that's between
-// them. This counts the runs that a person would see on the lines of such a row.
+// them. This counts the runs that a person would see on the lines of such a row, who would also
+// notice a header among them.
 fn Columns.runs_in_joined_lines(self, cells: [Text]) -> Int {
   if not cells.any(cell => cell.has('\n')) { return 0 }
-  cells.join(",").lines().count(line => @looks_like_run(line))
+  var columns = self, count = 0
+  for line in cells.join(",").lines() {
+    if columns.looks_like_run(line) { count += 1 }
+    columns = later_header(line.split(',').map(cell => "{cell}")) else columns
+  }
+
+  count
 }
 
-// Returns a run for each row after the header, apart from rows that have nothing in them.
+// Returns a run for each row, apart from headers and rows that have nothing in them. A run is read
+// by the nearest header above it, since files may have been joined.
 pub fn parse(text: Str) -> List<Run> {
-  var reader = csv.reader(text, ',')
+  unmarked = without_marks_before_headers(text)
+  var reader = csv.reader(unmarked, ',')
   if not reader.next() { fail HeaderError.missing_column("dance") }
-  columns = Columns(reader.row)
+  var columns = Columns(reader.row)
   if columns.runs_in_joined_lines(reader.row) > 0 { fail StrayQuoteError { line: reader.line } }
 
   var runs = List<Run>()
   while reader.next() {
     if reader.row.all(cell => cell.is_blank()) { continue }
+    if later_header(reader.row) is some(next) {
+      // A stray quote can join a header to a run above it, or to one below.
+      if [columns, next].any(either => either.runs_in_joined_lines(reader.row) > 0) {
+        fail StrayQuoteError { line: reader.line }
+      }
+
+      columns = next
+      continue
+    }
+
     if columns.runs_in_joined_lines(reader.row) > 1 { fail StrayQuoteError { line: reader.line } }
     runs.push(columns.run(reader.line, reader.row))
   }

@@ -68,6 +68,38 @@ test "a stray quote in the header can't take in the first run" {
   ) fails StrayQuoteError { line: 1 }
 }
 
+test "a stray quote in a later header can't take in the run above or below it" {
+  rows = each(
+    "\",2026-06-21T12:00:00Z,0,1\n\",duration,angle,time,dance",
+    "duration,angle,time,dance,\"\n1,0,2026-06-21T12:00:00Z,a,\"",
+  )
+
+  expect parse("{header}{rows}") fails StrayQuoteError { line: 2 }
+}
+
+test "a later row is a header only if its own cells have all four names" {
+  row = each(
+    "dance,time,angle,angle",
+    "dance,time,angle,seconds",
+    "\"dance,time,duration,angle\",,,",
+    "\"see\ndance,time,duration,angle\nabove\",,,",
+  )
+
+  expect parse("{header}{row}\na,2026-06-21T12:00:00Z,10,2").map(run => run.reading)
+    == [:unreadable(:bad_time), measured(10.0, 2.0)]
+}
+
+test "a later header's byte order mark can be on either side of a quote" {
+  first = each("\u{feff}\"duration\"", "\"\u{feff}duration\"")
+  expect parse("{header}{first},angle,time,dance\n2,10,2026-06-21T12:00:00Z,a")
+    == [Run { line: 3, dance: "a", reading: measured(10.0, 2.0) }]
+}
+
+test "a byte order mark before a run is an ordinary character" {
+  expect parse("{header}\u{feff}a,2026-06-21T12:00:00Z,0,1")[0].dance == "\u{feff}a"
+  expect parse("{header}\u{feff}\"a\",,,") fails csv.ParseError { line: 2, kind: :bare_quote }
+}
+
 // The columns can come in any order, so each cell is drawn by its heading.
 table Column | heading: Str | cell: Str {
   dance      | "dance"      | "a"
@@ -128,7 +160,7 @@ test "a remark can run over several lines, in any column" (seed: u64) {
   ]
 }
 
-test "stray quotes in the runs of two joined files lose no run between them" (
+test "two joined files with a stray quote in a run of each are refused" (
   seeds: [u64; 2],
   count: RunCount,
   quotes: [StrayQuote; 2],
@@ -140,8 +172,7 @@ test "stray quotes in the runs of two joined files lose no run between them" (
     rows.append(own)
   }
 
-  found = parse(text_of(rows)) catch _ { return }
-  expect found.size == 2 * count
+  expect parse(text_of(rows)) fails _
 }
 
 // The ways in which one program's file differs from another's.
