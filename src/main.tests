@@ -367,3 +367,44 @@ test "a later header that repeats a name refuses the file" with scenarios {
       == refusal("the header has more than one column called angle")
   })
 }
+
+test "a dance that swings widely from side to side keeps the runs of both sides" with scenarios {
+  input = """
+    {header}a,2026-06-13T12:00:00Z,-35,1
+    a,2026-06-13T12:00:02Z,35,1
+    a,2026-06-13T12:00:04Z,-35,1
+    a,2026-06-13T12:00:06Z,35,1
+    a,2026-06-13T12:00:08Z,-35,1
+    b,2026-06-13T12:00:10Z,-35,1
+    b,2026-06-13T12:00:12Z,35,1
+    b,2026-06-13T12:00:14Z,-35,1
+    b,2026-06-13T12:00:16Z,175,1
+    b,2026-06-13T12:00:18Z,35,1
+    b,2026-06-13T12:00:20Z,-35,1
+    c,2026-06-13T12:00:24Z,0,1
+    c,2026-06-13T12:00:26Z,0,1
+    c,2026-06-13T12:00:28Z,60,1
+    c,2026-06-13T12:00:30Z,0,1
+    c,2026-06-13T12:00:32Z,0,1
+    """
+
+  stdout = """
+    Dances
+    dance  bearing  spread  duration  distance  runs  lines
+    a      172° S      34°    1.00 s         -     5  2 3 4 5 6
+    b      172° S      34°    1.00 s         -     5  7 8 9 11 12
+    c      180° S       0°    1.00 s         -     4  13 14 16 17
+
+    Rejected runs
+    line  dance  reason
+      10  b      reversed: points 355° N, opposite to its dance
+      15  c      outlier: points 240° WSW, off its dance's line
+
+    16 runs in 3 dances: 14 accepted, 2 rejected
+
+    """
+
+  with_tool(() => {
+    expect run_command(greenwich, input) == CommandResult { stdout }
+  })
+}
