@@ -111,6 +111,41 @@ test "a dance is found among fewer return runs and a stray one" (
     == "R".repeat(returns.size) + "O" + "A".repeat(waggles.size)
 }
 
+type Swing = Int where -80 <= it <= 80
+type Lean = Int where -45 <= it <= 45
+
+// This holds for angles that are less than 90° from 0.
+fn plain_mean(angles: [F64]) -> F64 {
+  across = angles.sum(angle => angle.to_radians().sin())
+  across.atan2(angles.sum(angle => angle.to_radians().cos())).to_degrees()
+}
+
+// Drops the farthest angle until all that are left are less than 45° from their mean.
+fn within_45_of_mean(swings: [Swing]) -> List<F64> {
+  var angles = swings.map(swing => F64(swing))
+  loop {
+    center = plain_mean(angles)
+    farthest = angles.find_max_by(angle => (angle - center).abs()) else return []
+    if (angles[farthest] - center).abs() < 44.999999 { return angles }
+    _ = angles.remove(farthest)
+  }
+}
+
+test "runs that are less than 45° from their own mean all agree, among fewer reversed ones" (
+  turn: Angle,
+  swings: List<Swing>,
+  leans: List<Lean>,
+) {
+  waggles = within_45_of_mean(swings)
+  if waggles.is_empty() { return }
+  opposite = plain_mean(waggles) + 180.0
+  returns = leans.first_items(waggles.size - 1).map(lean => opposite + F64(lean))
+  directions = (waggles + returns).map(angle => space.direction_from_degrees(angle + F64(turn)))
+
+  expect find_heading(directions).map(heading => directions.map(own => fit(own, heading)))
+    == List.filled(waggles.size, Fit.agrees) + List.filled(returns.size, Fit.reversed)
+}
+
 test "the spread is the typical angle from the center" {
   north = space.direction_from_degrees(0.0)
   expect spread(directions_of([350, 10]), north).to_fixed(6) == "10.000000"
