@@ -32,6 +32,8 @@
 7. I'm never given a negative distance, or one from outside my calibration without being told.
 8. Files that can each be read give the same dances and figures when I put one's lines after the
    other's, whatever the order of their columns, so long as they share no dance name.
+9. If a dance's runs, apart from a smaller number of reversed ones, are all less than 45° from their
+   own circular mean, they're all accepted.
 
 ## Other rules that a user would notice
 - A row with a bad value, no dance name or the wrong number of cells is rejected as `unreadable`,

@@ -59,12 +59,18 @@ the reader of a pipe went away.
 
 1. Each run's bearing is the sun's azimuth at that run's time, plus its angle, minus the tilt.
 2. The dance's line is found by a circular mean of doubled angles, which counts opposite runs alike.
-3. Each end of the line is moved to the circular mean of the runs within 45° of it, until it stays
-   there. The end that then has more such runs is the dance's heading.
+3. Each end of the line starts from the circular mean of the runs that are less than 90° from it. A
+   run at just 90° is in neither half, and an end with no runs drops out. The end is then moved to
+   the circular mean of the runs within 45° of it, until it stays there. The end that then has more
+   such runs is the dance's heading.
 4. Runs within 45° of the heading are accepted. Those within 45° of the opposite direction are
    rejected as `reversed`, and the rest as `outlier`. If the two ends tie, or the accepted runs
    don't outnumber each of those two groups, every run is rejected as `undecided`.
 5. With three or more accepted runs, the heading, which is their circular mean, is the bearing.
+
+If a dance's runs, apart from a smaller number of reversed ones, are all less than 45° from their own
+circular mean, they're all accepted. A still wider dance can be pulled to one side: angles of -40, 40,
+-40, 40, -40 give the bearing for -40, with two outliers.
 
 Only their numbers tell return runs from waggle runs. If the tracker reports more return runs than
 waggle runs for a dance, its bearing will be 180° out.
@@ -104,6 +110,8 @@ Only tested:
 - That joined files give the runs that each gives alone.
 - That a clear dance gets a heading, and the right one, and that a toss-up is `undecided`. The
   arithmetic of a circular mean, and of the angle between two directions.
+- That runs less than 45° from their own mean are all accepted, among fewer reversed ones. That limit
+  and the one of 90° also allow under a millionth of a degree for rounding.
 - The sun's position. It matches two published examples, and is within 0.02° of a second algorithm
   at generated places and times from 1970 to 2100.
 - Turning angles into bearings, at generated places, times and tilts. Each run's verdict, and each

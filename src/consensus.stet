@@ -55,10 +55,18 @@ pub fn center_of(directions: [Direction], heading: Direction) -> Direction? {
   mean(directions.filter(direction => fit(direction, heading) == :agrees))
 }
 
-// Moves a heading to the center of the runs that agree with it, until it stays there. Return runs
-// and outliers pull the line aside, and this takes their pull away.
-fn settle(directions: [Direction], start: Direction) -> Direction? {
+// Returns the directions that are less than 90° from one end of the line.
+fn half_toward(directions: [Direction], end: Direction) -> List<Direction> {
+  directions.filter(direction => direction.dot(end) > negligible)
+}
+
+// Moves an end of the line to the center of the runs that agree with it, until it stays there.
+// Return runs and outliers pull the line aside, and this takes their pull away.
+fn settle(directions: [Direction], end: Direction) -> Direction? {
   claim if result is some(heading) { center_of(directions, heading) == heading }
+
+  // A wide dance's line leans toward the side with more runs, and can be too far from the others.
+  start = try mean(half_toward(directions, end))
 
   // Each move fits the runs better, so only rounding could lead back to an earlier heading.
   var heading = start, tried = List<Direction>()

@@ -38,6 +38,18 @@ test "runs that alternate to each side of the line all agree" {
   expect verdicts([-30, 30, -30, 30]) == "AAAA"
 }
 
+test "a wide dance keeps both sides when one has more runs, and a wider one is pulled to it" {
+  turn = each(0..360)
+  expect verdicts([-35, 35, -35, 35, -35].map(angle => angle + turn)) == "AAAAA"
+  expect verdicts([-40, 40, -40, 40, -40].map(angle => angle + turn)) == "AOAOA"
+}
+
+test "a run at just 90° from the line is in neither half, however the dance is turned" {
+  turn = each(0..360)
+  side = each(90, -90)
+  expect verdicts([-40, 40, -40, 40, -40, 40, side].map(angle => angle + turn)) == "AAAAAAO"
+}
+
 test "a run at exactly the tolerance is on the line, however the dance is turned" {
   turn = each(0..360)
   expect verdicts([0, 0, 0, 45, -45, 135, -135].map(angle => angle + turn)) == "AAAAARR"

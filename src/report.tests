@@ -153,7 +153,9 @@ test "each run's verdict is true of the bearing that's printed for its dance" (
 }
 
 // These follow README.md's "How a dance is decoded", in plain degrees.
-fn model_group(start: F64, dance: [F64]) -> List<F64> {
+fn model_group(end: F64, dance: [F64]) -> List<F64> {
+  half = dance.filter(other => degrees_apart(other, end) < 89.99999999)
+  start = circular_mean(half) else return []
   var group = dance.filter(other => is_near(other, start))
   loop {
     center = circular_mean(group) else return []
