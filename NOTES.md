@@ -1,25 +1,7 @@
 # Notes
 
 ## Open questions about the spec
-- **Which way is the camera's tilt measured?** It's taken as the angle that the tracker would give
-  to a run straight up the comb, as read off a plumb line, and it's subtracted from every run. A
-  camera that looks at the comb from above or from one side isn't corrected for.
-- **What is an outlier?** The spec gives no limit. It's taken as more than 45° from both the
-  dance's bearing and its opposite.
-- **Which way does a dance point if as many runs go one way as the other?** Nothing in the input
-  tells a return run from a waggle run, so all of its runs are rejected, and it gets no bearing.
-- **Should a narrow lead be trusted?** Three waggle runs and four return runs give a bearing that's
-  180° out, with no note. A note for a lead of one would catch that, but it would also appear on
-  every dance from a tracker that reports each return.
-- **Can one name stand for two dances?** It's taken that it can't. If a tracker starts its numbers
-  again in each video and the files are joined, dances a week apart are averaged with no note. A
-  long gap in time could bring a note, or start a new dance.
-- **Is a dance in two clusters one dance?** Three runs at 0° and three at 80° give 40°, with a spread
-  of 40° and no note, since bees do alternate from side to side. A wide spread could bring a note.
-- **Can a duration be an outlier?** Only directions are judged, so runs of 0.9, 1, 1.1 and 12 s give
-  the distance for 3.75 s, with no note. Such a run could be rejected, or bring a note.
-- **What form does a calibration take?** It's taken as two or more points, each a duration and a
-  distance, joined by straight lines.
+None. The owner has settled the eight that were here, and their answers are under the other rules.
 
 ## Rules that must always hold
 1. Every run in my file appears exactly once: with its dance, or in the rejected list with a reason.
@@ -34,6 +16,8 @@
    other's, whatever the order of their columns, so long as they share no dance name.
 9. If a dance's runs, apart from a smaller number of reversed ones, are all less than 45° from their
    own circular mean, they're all accepted.
+10. A dance gets the note on a narrow lead, a long pause or uneven durations exactly when its
+    condition is met, in whatever order my rows come.
 
 ## Other rules that a user would notice
 - A row with a bad value, no dance name or the wrong number of cells is rejected as `unreadable`,
@@ -59,3 +43,19 @@
   Where extending it gives less than 0 m, the dance has a note and no distance.
 - A dance gets a note, and keeps its bearing, if an accepted run was filmed with the sun down or
   more than 85° high, or if half or more of its readable runs were rejected.
+
+### Settled by the owner
+- **The tilt's sign.** The tilt is the angle that the tracker would give to a run straight up the
+  comb, and it's subtracted from every run. A camera that looks at the comb from above or from one
+  side isn't corrected for.
+- **The 45° limit.** An outlier is more than 45° from both the dance's bearing and its opposite.
+- **Ties.** If as many runs go one way as the other, all are rejected, and there's no bearing.
+- **Two clusters.** They can be one dance, since bees alternate from side to side. Three runs at 0°
+  and three at 80° give 40°, with a spread of 40° and no note.
+- **The calibration's form.** It's two or more points, each a duration and a distance, joined by
+  straight lines.
+- **A narrow lead.** A bearing with just one more accepted run than reversed runs stands, with a note.
+- **One name for two dances.** A name is always one dance. It gets a note if its readable runs have a
+  pause of more than 120 seconds.
+- **An odd duration.** No run is rejected for its duration. A dance gets a note if its longest
+  accepted run is more than three times their median.
