@@ -75,6 +75,15 @@ circular mean, they're all accepted. A still wider dance can be pulled to one si
 Only their numbers tell return runs from waggle runs. If the tracker reports more return runs than
 waggle runs for a dance, its bearing will be 180° out.
 
+## Doubtful answers
+
+The input can't settle these, so the dance gets a note, and no figure, verdict or exit code changes.
+They follow its other notes, in this order.
+
+| Note | When it's given |
+|-|-|
+| `narrow lead` | The dance has a bearing, and exactly one more accepted run than reversed runs |
+
 ## What's proved and what's tested
 
 Proved, for every input on which the program doesn't stop with an internal error:
@@ -99,6 +108,8 @@ Proved, for every input on which the program doesn't stop with an internal error
   No other duration gets that note.
 - A dance gets a note about the sun exactly when it was worked out to be more than 0.833° below the
   horizon, or more than 85° high, for one of its accepted runs.
+- A dance gets the note on a narrow lead exactly when it has a bearing, and one more accepted run
+  than it has `reversed` runs in the rejected list.
 
 These proofs start from the runs that were read. Of what's printed, they cover only the `~` and the
 notes that they name.

@@ -19,6 +19,7 @@ pub data AimedRun { line: Int, direction: Direction, duration: Seconds, sun: sun
 pub type Dance {
   pub readonly name: Text,
   pub readonly accepted: List<AimedRun>,
+  pub readonly reversed_runs: Size,
   readable_runs: Size,  // Whether accepted or not.
   heading: Direction?,  // What its runs were judged against, or none if it's undecided.
 }
@@ -72,6 +73,7 @@ fn reason_to_reject(direction: Direction, heading: Direction?) -> Reason? {
 // Returns a dance of the runs that agree, and the rejections of the others.
 fn sift(name: Str, candidates: [AimedRun]) -> (Dance, List<Rejection>) {
   claim result.0.name == name and is_sifted_from(candidates, result.0) and leads(result.0, result.1)
+  claim result.0.reversed_runs == count_reversed(result.1, name)
   claim every rejection in result.1 {
     rejection.dance == name and is_misfit_in(candidates, result.0.heading, rejection)
   }
@@ -105,7 +107,8 @@ fn sift(name: Str, candidates: [AimedRun]) -> (Dance, List<Rejection>) {
     }
   }
 
-  (Dance { name, accepted, readable_runs: candidates.size, heading }, rejected)
+  reversed_runs = rejected.count(rejection => rejection.reason is :reversed(_))
+  (Dance { name, accepted, reversed_runs, readable_runs: candidates.size, heading }, rejected)
 }
 
 // Returns each dance's readable runs, and the rejections of those that couldn't be read.
@@ -175,6 +178,11 @@ pub fn decode(input: [Run], setup: Setup) -> Decoded {
   // A dance follows more runs than it points away from, and more than it sets aside as outliers.
   claim every dance in result.dances { leads(dance, result.rejected) }
 
+  // A dance's count of reversed runs is the number in the rejected list.
+  claim every dance in result.dances {
+    dance.reversed_runs == count_reversed(result.rejected, dance.name)
+  }
+
   (groups, unreadable) = group_by_dance(input, setup)
   var dances = List<Dance>(), rejected = unreadable
   for at, group in groups {
@@ -184,6 +192,7 @@ pub fn decode(input: [Run], setup: Setup) -> Decoded {
 
     invariant every rejection in rejected { is_justified(rejection, input, setup, dances) }
     invariant every dance in dances { leads(dance, rejected) }
+    invariant every dance in dances { dance.reversed_runs == count_reversed(rejected, dance.name) }
     invariant every i in at..groups.size {
       count_reversed(rejected, groups[i].key) == 0 and count_outliers(rejected, groups[i].key) == 0
     }
@@ -236,6 +245,11 @@ pub fn Dance.course(self) -> Course? {
 
 // Among scattered runs, a few can agree by chance.
 pub fn Dance.has_majority(self) -> Bool { 2 * @accepted.size > @readable_runs }
+
+// One missed waggle run would have made it a toss-up, and two would have turned it around.
+pub fn Dance.has_narrow_lead(self) -> Bool {
+  @has_bearing() and @accepted.size == @reversed_runs + 1
+}
 
 // A mean of decimals can be a few bits from the true one, as 0.39999999999999997 is for 0.1, 0.4
 // and 0.7, which would put it outside a calibration that starts at 0.4. Rounding it to 15

@@ -408,3 +408,53 @@ test "a dance that swings widely from side to side keeps the runs of both sides"
     expect run_command(greenwich, input) == CommandResult { stdout }
   })
 }
+
+test "a bearing that leads its opposite by one run gets a note" with scenarios {
+  input = """
+    {header}a,2026-06-13T12:00:00Z,0,1
+    a,2026-06-13T12:00:02Z,180,1
+    a,2026-06-13T12:00:04Z,0,1
+    a,2026-06-13T12:00:06Z,180,1
+    a,2026-06-13T12:00:08Z,0,1
+    a,2026-06-13T12:00:10Z,180,1
+    a,2026-06-13T12:00:12Z,0,1
+    b,2026-06-13T12:00:14Z,0,1
+    b,2026-06-13T12:00:16Z,180,1
+    b,2026-06-13T12:00:18Z,0,1
+    b,2026-06-13T12:00:20Z,180,1
+    b,2026-06-13T12:00:22Z,0,1
+    b,2026-06-13T12:00:24Z,0,1
+    c,2026-06-13T12:00:26Z,0,1
+    c,2026-06-13T12:00:28Z,180,1
+    c,2026-06-13T12:00:30Z,0,1
+    """
+
+  stdout = """
+    Dances
+    dance  bearing  spread  duration  distance  runs  lines
+    a      180° S       0°    1.00 s         -     4  2 4 6 8
+    b      180° S       0°    1.00 s         -     4  9 11 13 14
+    c      -             -    1.00 s         -     2  15 17
+
+    Notes
+    dance  note
+    a      narrow lead: the opposite direction has only one run fewer
+    c      no bearing: fewer than 3 runs were accepted
+
+    Rejected runs
+    line  dance  reason
+       3  a      reversed: points 0° N, opposite to its dance
+       5  a      reversed: points 0° N, opposite to its dance
+       7  a      reversed: points 0° N, opposite to its dance
+      10  b      reversed: points 0° N, opposite to its dance
+      12  b      reversed: points 0° N, opposite to its dance
+      16  c      reversed: points 0° N, opposite to its dance
+
+    16 runs in 3 dances: 10 accepted, 6 rejected
+
+    """
+
+  with_tool(() => {
+    expect run_command(greenwich, input) == CommandResult { stdout }
+  })
+}

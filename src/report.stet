@@ -10,6 +10,7 @@ const sun_was_down = "the sun was down: check the times' offsets and the hive's 
 const sun_was_overhead = "the sun was nearly overhead, so its azimuth is unreliable"
 const rough_distance = "rough distance: the duration is outside the calibration"
 const no_distance = "no distance: the duration is too far outside the calibration"
+const narrow_lead = "narrow lead: the opposite direction has only one run fewer"
 
 fn bearing_text(bearing: Bearing) -> Text { "{bearing}° {compass.nearest_point(bearing).label}" }
 
@@ -69,6 +70,9 @@ fn notes(dance: Dance, calibration: Calibration?) -> List<Text> {
   claim result.has(sun_was_down) == dance.accepted.any(run => run.sun.elevation < -0.833)
   claim result.has(sun_was_overhead) == dance.accepted.any(run => run.sun.elevation > 85.0)
 
+  claim result.has(narrow_lead)
+    == (dance.accepted.size >= 3 and dance.accepted.size - dance.reversed_runs == 1)
+
   var found = List<Text>()
   if not dance.has_bearing() {
     found.push("no bearing: fewer than {dances.min_runs_for_bearing} runs were accepted")
@@ -85,6 +89,7 @@ fn notes(dance: Dance, calibration: Calibration?) -> List<Text> {
     some(:calibrated(_)) | none => {}
   }
 
+  if dance.has_narrow_lead() { found.push(narrow_lead) }
   found
 }
 

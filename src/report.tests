@@ -203,6 +203,23 @@ test "each run gets a plain model's verdict, and a rejected one shows its own be
   }
 }
 
+fn notes_on(name: Str, printed: Str) -> List<Text> {
+  rows_under("Notes", printed).filter(cells => cells[0] == name).map(cells => cells[1])
+}
+
+test "a narrow lead is noted just when the report shows one" (
+  samples: List<Sample>,
+  filming: Filming,
+) {
+  printed = filming.report(samples)
+  rejected = rows_under("Rejected runs", printed)
+  for cells in rows_under("Dances", printed) {
+    reversed = rejected.count(row => row[1] == cells[0] and row[2].starts_with("reversed"))
+    expect notes_on(cells[0], printed).any(note => note.starts_with("narrow lead"))
+      == (cells[1] != "-" and lines_of(cells).size == reversed + 1)
+  }
+}
+
 // Returns every row of the report, with each line number replaced by that line of the file.
 fn findings(rows: [Text], setup: Setup) -> List<Text> {
   printed = report_on_rows(rows, setup)
