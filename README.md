@@ -83,6 +83,7 @@ They follow its other notes, in this order.
 | Note | When it's given |
 |-|-|
 | `narrow lead` | The dance has a bearing, and exactly one more accepted run than reversed runs |
+| `long pause` | Two of its readable runs, accepted or not, that are neighbors in time are more than 120 seconds apart |
 
 ## What's proved and what's tested
 
@@ -110,6 +111,8 @@ Proved, for every input on which the program doesn't stop with an internal error
   horizon, or more than 85° high, for one of its accepted runs.
 - A dance gets the note on a narrow lead exactly when it has a bearing, and one more accepted run
   than it has `reversed` runs in the rejected list.
+- A dance gets the note on a long pause exactly when one of its readable runs is followed by others,
+  and the next in time is more than 120 seconds later.
 
 These proofs start from the runs that were read. Of what's printed, they cover only the `~` and the
 notes that they name.

@@ -106,3 +106,25 @@ spec fn leads(dance: Dance, rejected: [Rejection]) -> Bool {
   outnumbers(dance.accepted.size, count_reversed(rejected, dance.name))
     and outnumbers(dance.accepted.size, count_outliers(rejected, dance.name))
 }
+
+// These say when a dance has a long pause, without putting its runs in any order.
+
+// Whether there are later runs, and all of them are over 120 seconds later.
+spec fn pauses_after(aimed: [AimedRun], time: Moment) -> Bool {
+  aimed.any(run => run.filmed > time)
+    and aimed.all(run => run.filmed <= time or run.filmed - time > 120s)
+}
+
+spec fn pauses(aimed: [AimedRun]) -> Bool { aimed.any(run => pauses_after(aimed, run.filmed)) }
+
+proof fn pause_is_between_neighbors(times: [Moment]) {
+  require every j in 0..times.size {
+    every i in 0..j { times[i] <= times[j] }
+  }
+
+  claim (any i in 1..times.size { times[i] - times[i - 1] > 120s }) or every time in times {
+    time == times[times.size - 1] or times.any(next => next > time and next - time <= 120s)
+  }
+
+  if times.size > 1 { pause_is_between_neighbors(times[..times.size - 1]) }
+}

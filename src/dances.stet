@@ -9,17 +9,25 @@ import ./runs { Angle, Measurement, Problem, Run, Seconds }
 import ./sun
 
 pub const min_runs_for_bearing = 3
+const longest_usual_pause = 120s
 
 // `tilt` is the angle that the tracker gives to a run straight up the comb.
 pub data Setup { hive: sun.Location, tilt: Angle }
 
 // A run, with the direction on the ground that it points in.
-pub data AimedRun { line: Int, direction: Direction, duration: Seconds, sun: sun.Position }
+pub data AimedRun {
+  line: Int,
+  filmed: Moment,
+  direction: Direction,
+  duration: Seconds,
+  sun: sun.Position,
+}
 
 pub type Dance {
   pub readonly name: Text,
   pub readonly accepted: List<AimedRun>,
   pub readonly reversed_runs: Size,
+  pub readonly has_long_pause: Bool,
   readable_runs: Size,  // Whether accepted or not.
   heading: Direction?,  // What its runs were judged against, or none if it's undecided.
 }
@@ -48,12 +56,14 @@ type Group = MapEntry<Text, List<AimedRun>>
 // Up on the comb stands for the sun, and clockwise from up is clockwise from the sun.
 fn aim(line: Int, measurement: Measurement, setup: Setup) -> AimedRun {
   claim result.line == line and result.duration == measurement.duration
+  claim result.filmed == measurement.filmed
   claim identical(result.sun, sun.position(setup.hive, measurement.filmed))
 
   position = sun.position(setup.hive, measurement.filmed)
   from_vertical = space.direction_from_degrees(measurement.angle - setup.tilt)
   AimedRun {
     line,
+    filmed: measurement.filmed,
     direction: position.azimuth.rotate(from_vertical),
     duration: measurement.duration,
     sun: position,
@@ -70,10 +80,20 @@ fn reason_to_reject(direction: Direction, heading: Direction?) -> Reason? {
   }
 }
 
+fn has_long_pause(candidates: [AimedRun]) -> Bool {
+  claim result == pauses(candidates)
+
+  var times = candidates.map(run => run.filmed)
+  times.sort()
+  proof pause_is_between_neighbors(times)
+  any i in 1..times.size { times[i] - times[i - 1] > longest_usual_pause }
+}
+
 // Returns a dance of the runs that agree, and the rejections of the others.
 fn sift(name: Str, candidates: [AimedRun]) -> (Dance, List<Rejection>) {
   claim result.0.name == name and is_sifted_from(candidates, result.0) and leads(result.0, result.1)
   claim result.0.reversed_runs == count_reversed(result.1, name)
+  claim result.0.has_long_pause == pauses(candidates)
   claim every rejection in result.1 {
     rejection.dance == name and is_misfit_in(candidates, result.0.heading, rejection)
   }
@@ -107,8 +127,16 @@ fn sift(name: Str, candidates: [AimedRun]) -> (Dance, List<Rejection>) {
     }
   }
 
-  reversed_runs = rejected.count(rejection => rejection.reason is :reversed(_))
-  (Dance { name, accepted, reversed_runs, readable_runs: candidates.size, heading }, rejected)
+  dance = Dance {
+    name,
+    accepted,
+    reversed_runs: rejected.count(rejection => rejection.reason is :reversed(_)),
+    has_long_pause: has_long_pause(candidates),
+    readable_runs: candidates.size,
+    heading,
+  }
+
+  (dance, rejected)
 }
 
 // Returns each dance's readable runs, and the rejections of those that couldn't be read.
@@ -183,11 +211,20 @@ pub fn decode(input: [Run], setup: Setup) -> Decoded {
     dance.reversed_runs == count_reversed(result.rejected, dance.name)
   }
 
+  // A pause is looked for among all of a dance's readable runs, accepted or not.
+  claim every dance in result.dances {
+    dance.has_long_pause == pauses(readable_runs_of(input, dance.name, setup))
+  }
+
   (groups, unreadable) = group_by_dance(input, setup)
   var dances = List<Dance>(), rejected = unreadable
   for at, group in groups {
     invariant every dance in dances {
       is_sifted_from(readable_runs_of(input, dance.name, setup), dance)
+    }
+
+    invariant every dance in dances {
+      dance.has_long_pause == pauses(readable_runs_of(input, dance.name, setup))
     }
 
     invariant every rejection in rejected { is_justified(rejection, input, setup, dances) }

@@ -190,7 +190,10 @@ test "one run in the dark gets a note if it's accepted, and not if it's rejected
     expect accepted.contains("4 accepted") and accepted.contains("the sun was down")
 
     rejected = run_command(greenwich, input: "{input},0,1").stdout
-    expect rejected.contains("3 accepted") and not rejected.contains("Notes")
+    expect rejected.contains("3 accepted")
+    expect rejected.contains(
+      "dance  note\na      long pause: these runs may be from more than one dance\n\n"
+    )
   })
 }
 
@@ -456,5 +459,61 @@ test "a bearing that leads its opposite by one run gets a note" with scenarios {
 
   with_tool(() => {
     expect run_command(greenwich, input) == CommandResult { stdout }
+  })
+}
+
+test "a pause of over two minutes between readable runs gets a note" with scenarios {
+  input = """
+    {header}a,2026-06-13T12:00:00Z,90,1
+    a,2026-06-13T12:02:00Z,90,1
+    a,2026-06-13T12:04:00Z,90,1
+    b,2026-06-13T12:02:03Z,90,1
+    b,2026-06-13T12:00:00Z,90,1
+    b,2026-06-13T12:00:02Z,90,1
+    c,2026-06-13T12:00:00Z,90,1
+    c,2026-06-13T12:00:02Z,90,1
+    c,2026-06-13T12:00:04Z,90,1
+    c,2026-06-20T12:00:00Z,0,1
+    """
+
+  stdout = """
+    Dances
+    dance  bearing  spread  duration  distance  runs  lines
+    a      271° W       1°    1.00 s         -     3  2 3 4
+    b      270° W       0°    1.00 s         -     3  5 6 7
+    c      270° W       0°    1.00 s         -     3  8 9 10
+
+    Notes
+    dance  note
+    b      long pause: these runs may be from more than one dance
+    c      long pause: these runs may be from more than one dance
+
+    Rejected runs
+    line  dance  reason
+      11  c      outlier: points 179° S, off its dance's line
+
+    10 runs in 3 dances: 9 accepted, 1 rejected
+
+    """
+
+  with_tool(() => {
+    expect run_command(greenwich, input) == CommandResult { stdout }
+  })
+}
+
+test "a pause is measured between the moments of a dance's own readable runs" with scenarios {
+  (rows, is_noted) = each(
+    ("a,2026-06-13T12:02:00.000001Z,0,1", true),
+    ("a,2026-06-13T14:02:00+02:00,0,1", false),
+    ("a,9999-12-31T23:59:59Z,180,1", true),
+    ("a,2026-06-13T12:02:00Z,180,1\na,2026-06-13T12:04:00Z,0,1", false),
+    ("a,2026-06-13T12:02:00Z,NaN,1\na,2026-06-13T12:04:00Z,0,1", true),
+    ("b,2026-06-13T12:02:00Z,0,1\na,2026-06-13T12:04:00Z,0,1", true),
+    ("a,2026-06-13T12:04:00Z,NaN,1", false),
+  )
+
+  with_tool(() => {
+    output = run_command(greenwich, input: "{header}a,{noon},0,1\n{rows}").stdout
+    expect output.contains("a      long pause") == is_noted
   })
 }

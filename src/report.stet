@@ -11,6 +11,7 @@ const sun_was_overhead = "the sun was nearly overhead, so its azimuth is unrelia
 const rough_distance = "rough distance: the duration is outside the calibration"
 const no_distance = "no distance: the duration is too far outside the calibration"
 const narrow_lead = "narrow lead: the opposite direction has only one run fewer"
+const long_pause = "long pause: these runs may be from more than one dance"
 
 fn bearing_text(bearing: Bearing) -> Text { "{bearing}° {compass.nearest_point(bearing).label}" }
 
@@ -72,6 +73,7 @@ fn notes(dance: Dance, calibration: Calibration?) -> List<Text> {
 
   claim result.has(narrow_lead)
     == (dance.accepted.size >= 3 and dance.accepted.size - dance.reversed_runs == 1)
+  claim result.has(long_pause) == dance.has_long_pause
 
   var found = List<Text>()
   if not dance.has_bearing() {
@@ -90,6 +92,7 @@ fn notes(dance: Dance, calibration: Calibration?) -> List<Text> {
   }
 
   if dance.has_narrow_lead() { found.push(narrow_lead) }
+  if dance.has_long_pause { found.push(long_pause) }
   found
 }
 
