@@ -35,6 +35,7 @@ None. The owner has settled the eight that were here, and their answers are unde
 - The first header is the first line that isn't empty. A later one that repeats one of the four
   names refuses the whole file. A later row that lacks one of them is a run, and changes no columns.
 - Times are read to the microsecond, and a pause runs from one run's time to the next one's.
+- Durations are compared with three times their median as decimals, to at least 15 significant digits.
 - If an option is given twice, the last one counts.
 - Dances are listed in the order that they first appear, and rejected runs in order of line.
 - A dance with one or two accepted runs still gets a duration and a distance.

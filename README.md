@@ -84,6 +84,10 @@ They follow its other notes, in this order.
 |-|-|
 | `narrow lead` | The dance has a bearing, and exactly one more accepted run than reversed runs |
 | `long pause` | Two of its readable runs, accepted or not, that are neighbors in time are more than 120 seconds apart |
+| `uneven durations` | Its longest accepted run lasts more than three times the median of its accepted runs. For an even count, that's the lower of the middle two. Exactly three times, as 2.1 is of 0.7, gets no note |
+
+The last two apply with or without a bearing or a calibration. The last gives the longest run's line,
+or the first such line in a tie.
 
 ## What's proved and what's tested
 
@@ -113,6 +117,8 @@ Proved, for every input on which the program doesn't stop with an internal error
   than it has `reversed` runs in the rejected list.
 - A dance gets the note on a long pause exactly when one of its readable runs is followed by others,
   and the next in time is more than 120 seconds later.
+- A dance gets the note on uneven durations exactly when an accepted run is longer than their median
+  tripled, and it's for the first of the longest runs. The tripling is only tested.
 
 These proofs start from the runs that were read. Of what's printed, they cover only the `~` and the
 notes that they name.

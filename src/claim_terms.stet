@@ -128,3 +128,24 @@ proof fn pause_is_between_neighbors(times: [Moment]) {
 
   if times.size > 1 { pause_is_between_neighbors(times[..times.size - 1]) }
 }
+
+// These are for the note on uneven durations.
+
+spec fn is_first_longest(run: AimedRun, aimed: [AimedRun]) -> Bool {
+  every other in aimed {
+    other.duration < run.duration or (other.duration == run.duration and other.line >= run.line)
+  }
+}
+
+proof fn position_is_rank(durations: [Seconds], at: Int) {
+  require 0 <= at < durations.size
+  require every j in 0..durations.size {
+    every i in 0..j { durations[i] <= durations[j] }
+  }
+
+  claim durations.count(other => other < durations[at]) <= at
+  claim durations.count(other => other <= durations[at]) > at
+
+  count_join(durations[..at], durations[at..], other => other < durations[at])
+  count_join(durations[..at + 1], durations[at + 1..], other => other <= durations[at])
+}

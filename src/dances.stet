@@ -313,3 +313,34 @@ pub fn Dance.mean_duration(self) -> F64? {
   shares = durations.map(duration => duration / F64(durations.size))
   without_binary_error(math.exact_sum(shares)).max_ignoring_nan(shortest).min_ignoring_nan(longest)
 }
+
+// For an even count, this is the lower of the middle two.
+fn median_duration(aimed: [AimedRun]) -> Seconds {
+  require not aimed.is_empty()
+  claim 2 * aimed.count(run => run.duration < result) < aimed.size
+  claim 2 * aimed.count(run => run.duration <= result) >= aimed.size
+
+  var durations = aimed.map(run => run.duration)
+  durations.sort()
+  middle = (durations.size - 1) / 2
+  proof position_is_rank(durations, middle)
+  durations[middle]
+}
+
+// This works on the digits as they were written, since in binary 3 × 0.7 is less than 2.1.
+fn tripled(seconds: Seconds) -> F64 {
+  (digits, exponent) = seconds.decimal_digits() else panic("a duration is finite")
+  F64.from_decimal(3 * digits, exponent)
+}
+
+// Returns the line of the longest accepted run, if it lasts more than three times their median.
+pub fn Dance.overlong_line(self) -> Int? {
+  claim (result is not none)
+    == @accepted.any(run => run.duration > tripled(median_duration(@accepted)))
+  claim if result is some(line) {
+    any run in @accepted { run.line == line and is_first_longest(run, @accepted) }
+  }
+
+  longest = try @accepted.min_by(run => (-run.duration, run.line))
+  if longest.duration > tripled(median_duration(@accepted)) { longest.line } else { none }
+}

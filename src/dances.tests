@@ -140,6 +140,32 @@ test "the mean of equal durations is that duration, however large, small or long
 
 test "a mean keeps 15 digits" { expect mean_of([1.0, 2.0, 2.0]) == 1.66666666666667 }
 
+fn overlong_line_of(durations: [F64]) -> Int? {
+  input = List.filled_by(durations.size, index => run_of(index + 1, "a", 0.0, durations[index]))
+  decode(input, greenwich).dances[0].overlong_line()
+}
+
+test "the first of the longest runs is weighed against the lower of the middle two" {
+  expect overlong_line_of([4.0, 7.0, 2.0, 7.0, 1.0, 2.0]) == 2
+  expect overlong_line_of([4.0, 7.0, 2.0, 7.0, 1.0]) is none
+  expect overlong_line_of([7.0]) is none
+}
+
+test "exactly three times the median isn't overlong, and the next figure up is" (
+  digits: Digits,
+  places: Places,
+) {
+  median = F64.from_decimal(digits, -places)
+  expect overlong_line_of([median, F64.from_decimal(3 * digits, -places), median]) is none
+  expect overlong_line_of([median, F64.from_decimal(300 * digits + 1, -places - 2), median]) == 2
+}
+
+test "durations are compared however large or small they are" {
+  expect overlong_line_of([1e308, F64.max_value()]) is none
+  expect overlong_line_of([5e-324, F64.max_value()]) == 2
+  expect overlong_line_of([5e-324, 2e-323]) == 2
+}
+
 // A difference in the last bit shows in the report only now and then, when a figure is rounded.
 test "the order of the runs changes no bit of a dance's figures" (
   draws: List<(u16, u16)>,

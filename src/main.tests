@@ -141,7 +141,14 @@ test "a mean duration that's on an end of the calibration is inside it" with sce
   input = header + durations.words().map(duration => "a,{noon},0,{duration}\n").join("")
   with_tool(() => {
     output = run_command("{greenwich} --calibration {points}", input).stdout
-    expect output.contains("0.40 s  {distance.pad_start(8)}") and not output.contains("Notes")
+    expect output.contains("0.40 s  {distance.pad_start(8)}")
+    if durations == "0.1 0.1 1" {
+      expect output.contains(
+        "dance  note\na      uneven durations: line 4 is over three times the median\n\n"
+      )
+    } else {
+      expect not output.contains("Notes")
+    }
   })
 }
 
@@ -515,5 +522,87 @@ test "a pause is measured between the moments of a dance's own readable runs" wi
   with_tool(() => {
     output = run_command(greenwich, input: "{header}a,{noon},0,1\n{rows}").stdout
     expect output.contains("a      long pause") == is_noted
+  })
+}
+
+test "an accepted run of over three times the median duration gets a note" with scenarios {
+  input = """
+    {header}a,2026-06-13T12:00:00Z,0,0.9
+    a,2026-06-13T12:00:02Z,0,1
+    a,2026-06-13T12:00:04Z,0,1.1
+    a,2026-06-13T12:00:06Z,0,12
+    b,2026-06-13T12:00:10Z,0,0.7
+    b,2026-06-13T12:00:12Z,0,2.1
+    b,2026-06-13T12:00:14Z,0,0.7
+    c,2026-06-13T12:00:16Z,0,1
+    c,2026-06-13T12:00:18Z,0,1
+    c,2026-06-13T12:00:20Z,180,12
+    c,2026-06-13T12:00:22Z,0,1
+    d,2026-06-13T12:00:24Z,0,4
+    d,2026-06-13T12:00:26Z,0,1
+    """
+
+  stdout = """
+    Dances
+    dance  bearing  spread  duration  distance  runs  lines
+    a      180° S       0°    3.75 s    3450 m     4  2 3 4 5
+    b      180° S       0°    1.17 s     867 m     3  6 7 8
+    c      180° S       0°    1.00 s     700 m     3  9 10 12
+    d      -             -    2.50 s    2200 m     2  13 14
+
+    Notes
+    dance  note
+    a      uneven durations: line 5 is over three times the median
+    d      no bearing: fewer than 3 runs were accepted
+    d      uneven durations: line 13 is over three times the median
+
+    Rejected runs
+    line  dance  reason
+      11  c      reversed: points 0° N, opposite to its dance
+
+    13 runs in 4 dances: 12 accepted, 1 rejected
+
+    """
+
+  with_tool(() => {
+    expect run_command(calibrated, input) == CommandResult { stdout }
+  })
+}
+
+test "a dance's notes come in a fixed order" with scenarios {
+  input = """
+    {header}a,2026-06-13T12:00:00Z,0,3
+    a,2026-06-13T12:00:02Z,180,1
+    a,2026-06-13T12:00:04Z,0,3
+    a,2026-06-13T12:00:06Z,180,1
+    a,2026-06-13T12:00:08Z,90,1
+    a,2026-06-13T12:04:00Z,0,12
+    """
+
+  stdout = """
+    Dances
+    dance  bearing  spread  duration  distance  runs  lines
+    a      181° S       1°    6.00 s   ~5700 m     3  2 4 7
+
+    Notes
+    dance  note
+    a      weak bearing: half or more of the runs disagree with it
+    a      rough distance: the duration is outside the calibration
+    a      narrow lead: the opposite direction has only one run fewer
+    a      long pause: these runs may be from more than one dance
+    a      uneven durations: line 7 is over three times the median
+
+    Rejected runs
+    line  dance  reason
+       3  a      reversed: points 0° N, opposite to its dance
+       5  a      reversed: points 0° N, opposite to its dance
+       6  a      outlier: points 270° W, off its dance's line
+
+    6 runs in 1 dance: 3 accepted, 3 rejected
+
+    """
+
+  with_tool(() => {
+    expect run_command(calibrated, input) == CommandResult { stdout }
   })
 }

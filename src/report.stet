@@ -61,6 +61,10 @@ fn dance_row(dance: Dance, calibration: Calibration?) -> List<Text> {
   ]
 }
 
+fn uneven_durations(line: Int) -> Text {
+  "uneven durations: line {line} is over three times the median"
+}
+
 // Explains what's missing from a dance's row, or shouldn't be trusted.
 fn notes(dance: Dance, calibration: Calibration?) -> List<Text> {
   // A dance is said to be outside the calibration exactly when it is.
@@ -74,6 +78,10 @@ fn notes(dance: Dance, calibration: Calibration?) -> List<Text> {
   claim result.has(narrow_lead)
     == (dance.accepted.size >= 3 and dance.accepted.size - dance.reversed_runs == 1)
   claim result.has(long_pause) == dance.has_long_pause
+  claim match dance.overlong_line() {
+    some(line) => result.last() == uneven_durations(line)
+    none => not result.any(note => note.starts_with("uneven"))
+  }
 
   var found = List<Text>()
   if not dance.has_bearing() {
@@ -93,6 +101,7 @@ fn notes(dance: Dance, calibration: Calibration?) -> List<Text> {
 
   if dance.has_narrow_lead() { found.push(narrow_lead) }
   if dance.has_long_pause { found.push(long_pause) }
+  if dance.overlong_line() is some(line) { found.push(uneven_durations(line)) }
   found
 }
 

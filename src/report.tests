@@ -220,10 +220,36 @@ test "a narrow lead is noted just when the report shows one" (
   }
 }
 
+test "uneven durations are noted just when the accepted lines show them" (
+  samples: List<Sample>,
+  filming: Filming,
+) {
+  printed = filming.report(samples)
+  for cells in rows_under("Dances", printed) {
+    lines = lines_of(cells)
+    tenths = lines.map(line => samples[line - 2].tenths).sorted()
+    overlong = lines.first_where(line => {
+      own = samples[line - 2].tenths
+      own == tenths.last() and own > 3 * tenths[(tenths.size - 1) / 2]
+    })
+
+    expect notes_on(cells[0], printed).first_where(note => note.starts_with("uneven"))
+      == overlong.map(line => "uneven durations: line {line} is over three times the median")
+  }
+}
+
+// Which of several equally long runs comes first depends on the order, so this keeps its duration.
+fn without_line_number(note: Str, rows: [Text]) -> Text {
+  rest = note.strip_prefix("uneven durations: line ") else return note
+  line = rest.cut(' ').0.to_int() else panic("the note has a line")
+  note.replace("{line}", rows[line - 2].split(',').list()[3])
+}
+
 // Returns every row of the report, with each line number replaced by that line of the file.
 fn findings(rows: [Text], setup: Setup) -> List<Text> {
   printed = report_on_rows(rows, setup)
-  var found = rows_under("Notes", printed).map(cells => cells.join(" | "))
+  var found =
+    rows_under("Notes", printed).map(cells => "{cells[0]} | {without_line_number(cells[1], rows)}")
   for cells in rows_under("Dances", printed) {
     accepted = lines_of(cells).map(line => rows[line - 2]).sorted()
     found.push((cells[..6] + accepted).join(" | "))
