@@ -145,7 +145,4 @@ proof fn position_is_rank(durations: [Seconds], at: Int) {
 
   claim durations.count(other => other < durations[at]) <= at
   claim durations.count(other => other <= durations[at]) > at
-
-  count_join(durations[..at], durations[at..], other => other < durations[at])
-  count_join(durations[..at + 1], durations[at + 1..], other => other <= durations[at])
 }
