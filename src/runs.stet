@@ -114,14 +114,17 @@ fn Columns.looks_like_run(self, line: Str) -> Bool {
 }
 
 // Two stray quotes, such as ditto marks, are valid CSV: they make one cell of all that's between
-// them. This counts the runs that a person would see on the lines of such a row, who would also
-// notice a header among them.
+// them. This counts the runs that a person would see on the lines of such a row. If one of those
+// lines is a header, the rest are judged by its columns.
 fn Columns.runs_in_joined_lines(self, cells: [Text]) -> Int {
   if not cells.any(cell => cell.has('\n')) { return 0 }
   var columns = self, count = 0
   for line in cells.join(",").lines() {
-    if columns.looks_like_run(line) { count += 1 }
-    columns = later_header(line.split(',').map(cell => "{cell}")) else columns
+    if columns.looks_like_run(line) {
+      count += 1
+    } else {
+      columns = later_header(line.split(',').map(cell => "{cell}")) else columns
+    }
   }
 
   count
