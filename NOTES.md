@@ -35,7 +35,7 @@ None. The owner has settled the eight that were here, and their answers are unde
 - The first header is the first line that isn't empty. A later one that repeats one of the four
   names refuses the whole file. A later row that lacks one of them is a run, and changes no columns.
 - Times are read to the microsecond, and a pause runs from one run's time to the next one's.
-- Durations are compared with three times their median as decimals, to at least 15 significant digits.
+- Durations are compared with three times their median as decimals, to 15 or more digits.
 - If an option is given twice, the last one counts.
 - Dances are listed in the order that they first appear, and rejected runs in order of line.
 - A dance with one or two accepted runs still gets a duration and a distance.
@@ -56,7 +56,8 @@ None. The owner has settled the eight that were here, and their answers are unde
   and three at 80° give 40°, with a spread of 40° and no note.
 - **The calibration's form.** It's two or more points, each a duration and a distance, joined by
   straight lines.
-- **A narrow lead.** A bearing with just one more accepted run than reversed runs stands, with a note.
+- **A narrow lead.** A bearing with just one more accepted run than reversed runs stands, with
+  a note.
 - **One name for two dances.** A name is always one dance. It gets a note if its readable runs have a
   pause of more than 120 seconds.
 - **An odd duration.** No run is rejected for its duration. A dance gets a note if its longest

@@ -68,9 +68,9 @@ the reader of a pipe went away.
    don't outnumber each of those two groups, every run is rejected as `undecided`.
 5. With three or more accepted runs, the heading, which is their circular mean, is the bearing.
 
-If a dance's runs, apart from a smaller number of reversed ones, are all less than 45° from their own
-circular mean, they're all accepted. A still wider dance can be pulled to one side: angles of -40, 40,
--40, 40, -40 give the bearing for -40, with two outliers.
+If a dance's runs, apart from a smaller number of reversed ones, are all less than 45° from their
+own circular mean, they're all accepted. A still wider dance can be pulled to one side: angles of
+-40, 40, -40, 40, -40 give the bearing for -40, with two outliers.
 
 Only their numbers tell return runs from waggle runs. If the tracker reports more return runs than
 waggle runs for a dance, its bearing will be 180° out.
@@ -130,12 +130,13 @@ Only tested:
 - That joined files give the runs that each gives alone.
 - That a clear dance gets a heading, and the right one, and that a toss-up is `undecided`. The
   arithmetic of a circular mean, and of the angle between two directions.
-- That runs less than 45° from their own mean are all accepted, among fewer reversed ones. That limit
-  and the one of 90° also allow under a millionth of a degree for rounding.
+- That runs less than 45° from their own mean are all accepted, among fewer reversed ones. That
+  limit and the one of 90° also allow under a millionth of a degree for rounding.
 - The sun's position. It matches two published examples, and is within 0.02° of a second algorithm
   at generated places and times from 1970 to 2100.
 - Turning angles into bearings, at generated places, times and tilts. Each run's verdict, and each
   dance's bearing, spread and duration, are compared with a plain model's.
-- That the order of the rows changes only the line numbers and the order of the report.
+- That the order of the rows changes only the line numbers and the order of the report. The order
+  of a dance's notes.
 - Size: a million runs are decoded correctly. Measured by hand, they take under two seconds and
-  about 280 MB. A million scattered runs under one name are much slower, and took 35 seconds.
+  about 280 MB. A million scattered runs under one name are much slower, and took up to a minute.
