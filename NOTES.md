@@ -18,6 +18,11 @@ None. The owner has settled the eight that were here, and their answers are unde
    own circular mean, they're all accepted.
 10. A dance gets the note on a narrow lead, a long pause or uneven durations exactly when its
     condition is met, in whatever order my rows come.
+11. Wherever on Earth my hive is, a printed goal is within a meter of where its dance's printed
+    bearing and distance lead.
+12. Every format shows each of my runs exactly once, and the formats agree on every verdict and figure.
+13. Any CSV or JSON reader can read my export, and gets each dance's name back, whatever characters
+    it has.
 
 ## Other rules that a user would notice
 - A row with a bad value, no dance name or the wrong number of cells is rejected as `unreadable`,
@@ -45,6 +50,17 @@ None. The owner has settled the eight that were here, and their answers are unde
   Where extending it gives less than 0 m, the dance has a note and no distance.
 - A dance gets a note, and keeps its bearing, if an accepted run was filmed with the sun down or
   more than 85° high, or if half or more of its readable runs were rejected.
+- A goal is worked out from the printed bearing and distance, and not from the figures before they
+  were rounded. So 100,000.4 m has a goal, and 100,000.5 m has none.
+- A goal's latitude and longitude have exactly five decimals, and zero has no minus sign. A
+  longitude that rounds to 180 is printed as -180.
+- A hive at a pole counts as just short of it, at its given longitude.
+- An export gives a name as it was read: without the spaces around it, and with its accents joined
+  to their letters. Control characters, which the table replaces, are kept.
+- A CSV cell is quoted only if it has a comma, a quote, a carriage return or a line feed, and its
+  quotes are doubled. Rows end with a line feed.
+- An export has no summary line. For a file with no runs, it's just the header, or a collection's
+  first and last lines.
 
 ### Settled by the owner
 - **The tilt's sign.** The tilt is the angle that the tracker would give to a run straight up the
