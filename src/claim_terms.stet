@@ -49,15 +49,20 @@ spec fn is_sifted_from(candidates: [AimedRun], dance: Dance) -> Bool {
 
 // These say when a rejection gives the true reason.
 
-// Whether a reason, along with the bearing in it, is true of a run that could be read.
+spec fn are_figures_of(figures: RunFigures, run: AimedRun) -> Bool {
+  figures.filmed == run.filmed
+    and figures.bearing == compass.bearing_of(run.direction)
+    and figures.duration == run.duration
+}
+
+// Whether a reason, along with the figures in it, is true of a run that could be read.
 spec fn describes(reason: Reason, run: AimedRun, heading: Direction?) -> Bool {
-  own = compass.bearing_of(run.direction)
   match (reason, heading) {
-    (:reversed(bearing), some(agreed)) =>
-      bearing == own and consensus.fit(run.direction, agreed) == :reversed
-    (:outlier(bearing), some(agreed)) =>
-      bearing == own and consensus.fit(run.direction, agreed) == :outlier
-    (:undecided(bearing), none) => bearing == own
+    (:reversed(figures), some(agreed)) =>
+      are_figures_of(figures, run) and consensus.fit(run.direction, agreed) == :reversed
+    (:outlier(figures), some(agreed)) =>
+      are_figures_of(figures, run) and consensus.fit(run.direction, agreed) == :outlier
+    (:undecided(figures), none) => are_figures_of(figures, run)
     else => false
   }
 }

@@ -42,8 +42,14 @@ pub type Dance {
 // `spread` is in degrees.
 pub data Course { bearing: Bearing, spread: F64 }
 
-// A run that could be read keeps its own bearing, so that the user can see where it pointed.
-pub type Reason = unreadable(Problem) | reversed(Bearing) | outlier(Bearing) | undecided(Bearing)
+// What the user is told of a run that could be read. The bearing is the run's own.
+pub data RunFigures { filmed: Moment, bearing: Bearing, duration: Seconds }
+
+pub type Reason =
+  | unreadable(Problem)
+  | reversed(RunFigures)
+  | outlier(RunFigures)
+  | undecided(RunFigures)
 
 pub data Rejection { line: Int, dance: Text, reason: Reason }
 
@@ -70,13 +76,17 @@ fn aim(line: Int, measurement: Measurement, setup: Setup) -> AimedRun {
   }
 }
 
-fn reason_to_reject(direction: Direction, heading: Direction?) -> Reason? {
-  bearing = compass.bearing_of(direction)
-  agreed = heading else return :undecided(bearing)
-  match consensus.fit(direction, agreed) {
+pub fn AimedRun.figures(self) -> RunFigures {
+  RunFigures { filmed: @filmed, bearing: compass.bearing_of(@direction), duration: @duration }
+}
+
+fn reason_to_reject(run: AimedRun, heading: Direction?) -> Reason? {
+  figures = run.figures()
+  agreed = heading else return :undecided(figures)
+  match consensus.fit(run.direction, agreed) {
     :agrees => none
-    :reversed => :reversed(bearing)
-    :outlier => :outlier(bearing)
+    :reversed => :reversed(figures)
+    :outlier => :outlier(figures)
   }
 }
 
@@ -121,7 +131,7 @@ fn sift(name: Str, candidates: [AimedRun]) -> (Dance, List<Rejection>) {
         == times_aimed(candidates[..at], line)
     }
 
-    match reason_to_reject(run.direction, heading) {
+    match reason_to_reject(run, heading) {
       some(reason) => rejected.push(Rejection { line: run.line, dance: name, reason })
       none => accepted.push(run)
     }

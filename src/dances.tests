@@ -58,8 +58,16 @@ test "rejected runs count toward neither the bearing nor the duration" {
   decoded = decode(input, greenwich)
   expect decoded.dances[0].bearing() == 210 and decoded.dances[0].mean_duration() == 3.0
   expect decoded.rejected == [
-    Rejection { line: 1, dance: "a", reason: :reversed(35) },
-    Rejection { line: 4, dance: "a", reason: :outlier(295) },
+    Rejection {
+      line: 1,
+      dance: "a",
+      reason: :reversed(RunFigures { filmed: noon, bearing: 35, duration: 9.0 }),
+    },
+    Rejection {
+      line: 4,
+      dance: "a",
+      reason: :outlier(RunFigures { filmed: noon, bearing: 295, duration: 9.0 }),
+    },
   ]
 }
 

@@ -5,9 +5,12 @@ import io
 import system
 import ./calibration { Calibration }
 import ./dances
+import ./export
 import ./report
 import ./runs
 import ./sun
+
+type Format = table | runs
 
 // Turns tracked waggle runs into compass bearings.
 //
@@ -20,6 +23,7 @@ data Options {
   longitude: sun.Longitude,   // of the hive, negative if west
   tilt: runs.Angle = 0.0,     // of the camera: the angle of a run that goes straight up the comb
   calibration: Calibration?,  // SECONDS=METERS for known flights, as in 0.4=100,1.7=1000
+  format: Format = :table,    // of the output, where runs is CSV with a row for each run
 }
 
 Options is cli.Cli {
@@ -27,7 +31,8 @@ Options is cli.Cli {
   latitude as "--latitude DEGREES",
   longitude as "--longitude DEGREES",
   tilt as "--tilt DEGREES",
-  calibration as "--calibration POINTS"
+  calibration as "--calibration POINTS",
+  format as "--format"
 }
 
 table Exit        | code: u8 {
@@ -65,7 +70,12 @@ fn main() -> u8 {
 
   hive = sun.Location { latitude: options.latitude, longitude: options.longitude }
   decoded = dances.decode(input, dances.Setup { hive, tilt: options.tilt })
-  io.with_stdout(add => add(report.render(decoded, options.calibration))) catch e {
+  output = match options.format {
+    :table => report.render(decoded, options.calibration)
+    :runs => export.runs_csv(decoded)
+  }
+
+  io.with_stdout(add => add(output)) catch e {
     return complain(:output_lost, "the output is incomplete: {e}")
   }
 

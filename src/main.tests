@@ -606,3 +606,60 @@ test "a dance's notes come in a fixed order" with scenarios {
     expect run_command(calibrated, input) == CommandResult { stdout }
   })
 }
+
+// These have every kind of verdict but an outlier, names that need quoting, and runs with no name.
+const awkward = `
+  dance,time,angle,duration
+  "Zoë, ""red""",2026-06-13T14:00:05+02:00,88,1.1
+  tie,2026-06-13T12:00:00Z,10,0.5
+  ,2026-06-13T12:00:01Z,10,0.5
+  "Zoë, ""red""",2026-06-13T14:00:08+02:00,92,0
+  "Zoë, ""red""",2026-06-14T00:59:59.96+13:00,-90,0.4
+  hive\2,2026-06-13 12:00:00,5,1
+  "Zoë, ""red""",2026-06-13T14:00:11+02:00,94,1.2
+  tie,2026-06-13T12:00:03Z,-170,0.6
+  tie,2026-06-13T12:00:06Z
+  "Zoë, ""red""",2026-06-13T14:00:14+02:00,88,1.3
+  "Zoë, ""red""",2026-06-13T14:00:17+02:00,-88,0.5
+  `
+
+fn with_four_unreadable(stdout: Str) -> CommandResult {
+  CommandResult { exit_code: 1, stdout, stderr: "waggle: 4 runs couldn't be read\n" }
+}
+
+test "the runs format has a row for every run, in order of line" with scenarios {
+  stdout = `
+    line,dance,time,bearing,point,duration,verdict,problem
+    2,"Zoë, ""red""",2026-06-13T12:00:05Z,268,W,1.10,accepted,
+    3,tie,2026-06-13T12:00:00Z,190,S,0.50,undecided,
+    4,,,,,,unreadable,the dance has no name
+    5,"Zoë, ""red""",,,,,unreadable,the duration isn't a number above 0
+    6,"Zoë, ""red""",2026-06-13T11:59:59Z,90,E,0.40,reversed,
+    7,hive\2,,,,,unreadable,the time isn't like 2026-06-21T14:05:09+02:00
+    8,"Zoë, ""red""",2026-06-13T12:00:11Z,274,W,1.20,accepted,
+    9,tie,2026-06-13T12:00:03Z,10,N,0.60,undecided,
+    10,,,,,,unreadable,the row doesn't have one cell for each column
+    11,"Zoë, ""red""",2026-06-13T12:00:14Z,268,W,1.30,accepted,
+    12,"Zoë, ""red""",2026-06-13T12:00:17Z,92,E,0.50,reversed,
+
+    `
+
+  with_tool(() => {
+    expect run_command("{greenwich} --format runs", input: awkward) == with_four_unreadable(stdout)
+  })
+}
+
+test "the table is the default format" with scenarios {
+  with_tool(() => {
+    expect run_command("runs.csv {greenwich} --format table")
+      == CommandResult { stdout: sample_report }
+  })
+}
+
+test "an unknown format is refused" with scenarios {
+  format = each("json", "RUNS", "run", "")
+  with_tool(() => {
+    result = run_command("runs.csv {greenwich} --format={format}")
+    expect result.exit_code == 2 and result.stdout == "" and result.stderr.contains("--format")
+  })
+}

@@ -18,9 +18,9 @@ fn bearing_text(bearing: Bearing) -> Text { "{bearing}° {compass.nearest_point(
 fn reason_text(reason: Reason) -> Text {
   match reason {
     :unreadable(problem) => "unreadable: {problem.message}"
-    :reversed(bearing) => "reversed: points {bearing_text(bearing)}, opposite to its dance"
-    :outlier(bearing) => "outlier: points {bearing_text(bearing)}, off its dance's line"
-    :undecided(bearing) => "undecided: points {bearing_text(bearing)}, and no direction leads"
+    :reversed(run) => "reversed: points {bearing_text(run.bearing)}, opposite to its dance"
+    :outlier(run) => "outlier: points {bearing_text(run.bearing)}, off its dance's line"
+    :undecided(run) => "undecided: points {bearing_text(run.bearing)}, and no direction leads"
   }
 }
 

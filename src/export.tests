@@ -1,0 +1,36 @@
+// These tests go from a file's text to an export, and read it back as another program would.
+import csv
+import ./dances { Setup }
+import ./runs
+import ./sun
+
+const noon = "2026-06-13T12:00:00Z"
+const header = "dance,time,angle,duration\n"
+const greenwich = Setup { hive: sun.Location { latitude: 51.5, longitude: 0.0 }, tilt: 0.0 }
+
+fn decode(rows: Str) -> Decoded { dances.decode(runs.parse(header + rows), greenwich) }
+
+// Returns the cells of each row below the header.
+fn records(text: Str) -> List<List<Text>> { copy csv.rows(text, ',')[1..] }
+
+test "a file with no runs gives just the header" {
+  expect runs_csv(decode("")) == "line,dance,time,bearing,point,duration,verdict,problem\n"
+}
+
+test "a cell is quoted only for a comma, a quote or a line break" {
+  plain = ["", " a b ", "a;b\t'c'\\", "=1+1", "\u{feff}a", "\u{0}\u{1b}\u{85}\u{2028}"]
+  for text in plain { expect csv_cell(text) == text }
+  for text in ["a,b", "a\rb", "a\nb"] { expect csv_cell(text) == "\"{text}\"" }
+  expect csv_cell(`"a""`) == `"""a"""""`
+}
+
+test "a time is in UTC, and its fraction is dropped and never rounded" {
+  (written, printed) = each(
+    ("2027-01-01T00:59:59.999999999+01:00", "2026-12-31T23:59:59Z"),
+    ("1969-12-31T23:59:59.5Z", "1969-12-31T23:59:59Z"),
+    ("0000-01-01T00:00:00.1Z", "0000-01-01T00:00:00Z"),
+    ("9999-12-31T23:59:59.9Z", "9999-12-31T23:59:59Z"),
+  )
+
+  expect records(runs_csv(decode("a,{written},0,1")))[0][2] == printed
+}
