@@ -12,6 +12,13 @@ pub type Distance =
   | extrapolated(Amount)  // It's outside them, so the nearest line was extended.
   | unknown               // That line gives nothing that could be a distance.
 
+pub fn Distance.meters(self) -> Amount? {
+  match self {
+    :calibrated(meters) | :extrapolated(meters) => meters
+    :unknown => none
+  }
+}
+
 fn is_rising(points: [Point]) -> Bool {
   every i in 1..points.size {
     points[i - 1].seconds < points[i].seconds and points[i - 1].meters < points[i].meters
