@@ -25,6 +25,7 @@ pub data AimedRun {
 
 pub type Dance {
   pub readonly name: Text,
+  pub readonly start: Moment?,  // Of its earliest readable run, whether accepted or not.
   pub readonly accepted: List<AimedRun>,
   pub readonly reversed_runs: Size,
   pub readonly has_long_pause: Bool,
@@ -139,6 +140,7 @@ fn sift(name: Str, candidates: [AimedRun]) -> (Dance, List<Rejection>) {
 
   dance = Dance {
     name,
+    start: candidates.map(run => run.filmed).min(),
     accepted,
     reversed_runs: rejected.count(rejection => rejection.reason is :reversed(_)),
     has_long_pause: has_long_pause(candidates),

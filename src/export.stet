@@ -1,8 +1,12 @@
 // Writes the decoded dances for other programs to read. Unlike the table, an export keeps every
 // character of a dance's name.
 import time
+import ./calibration { Calibration, Distance }
 import ./compass
-import ./dances { Decoded, Reason, RunFigures }
+import ./dances { Course, Dance, Decoded, Reason, Rejection, RunFigures }
+import ./goal { Goal }
+import ./report
+import ./sun { Location }
 
 const csv_specials = ascii_set(",\"\r\n")
 
@@ -63,5 +67,118 @@ fn RunRow.cells(self) -> List<Text> {
 pub fn runs_csv(decoded: Decoded) -> Text {
   var text = "line,dance,time,bearing,point,duration,verdict,problem\n"
   for row in run_rows(decoded) { text.add(csv_line(row.cells())) }
+  text
+}
+
+// A row of csv. With no name, it's the last row, for the rejected runs that have no dance.
+data DanceRow {
+  name: Text? = none,
+  start: Moment? = none,
+  course: Course? = none,
+  duration: F64? = none,
+  distance: Distance? = none,
+  goal: Goal? = none,
+  lines: List<Int> = [],
+  rejected: List<Rejection>,
+  notes: List<Text> = [],
+}
+
+fn dance_row(
+  dance: Dance,
+  take rejected: List<Rejection>,
+  hive: Location,
+  calibration: Calibration?,
+) -> DanceRow {
+  course = dance.course()
+  distance = report.distance_of(dance, calibration)
+  DanceRow {
+    name: dance.name,
+    start: dance.start,
+    course,
+    duration: dance.mean_duration(),
+    distance,
+    goal: match (course, distance) {
+      (some(Course { bearing, .. }), some(length)) => goal.find(hive, bearing, length)
+      else => none
+    },
+    lines: dance.accepted.map(run => run.line),
+    rejected,
+    notes: report.notes(dance, calibration),
+  }
+}
+
+fn dance_rows(decoded: Decoded, hive: Location, calibration: Calibration?) -> List<DanceRow> {
+  by_dance = decoded.rejected.group_by(run => run.dance)
+  var rows = decoded.dances.map(dance => {
+    dance_row(dance, by_dance.get(dance.name) else [], hive, calibration)
+  })
+
+  if by_dance.get("") is some(rejected) { rows.push(DanceRow { rejected }) }
+  rows
+}
+
+type Column =
+  | dance
+  | start
+  | bearing
+  | point
+  | spread
+  | duration
+  | distance
+  | rough
+  | latitude
+  | longitude
+  | runs
+  | lines
+  | rejected
+  | notes
+
+type Value =
+  | text(Text)
+  | literal(Text)  // A number, true or false.
+  | numbers(List<Int>)
+  | words(List<Text>)
+  | sentences(List<Text>)
+
+// Returns none for what's missing.
+fn DanceRow.value(self, column: Column) -> Value? {
+  match column {
+    :dance => :text(try @name)
+    :start => :text(time_text(try @start))
+    :bearing => :literal("{try @course?.bearing}")
+    :point => :text(compass.nearest_point(try @course?.bearing).label)
+    :spread => :literal((try @course).spread.to_fixed(0))
+    :duration => :literal((try @duration).to_fixed(2))
+    :distance => :literal((try @distance?.meters()).to_fixed(0))
+    :rough => match try @distance {
+      :calibrated(_) => :literal("false")
+      :extrapolated(_) => :literal("true")
+      :unknown => none
+    }
+    :latitude => :literal("{try @goal?.latitude}")
+    :longitude => :literal("{try @goal?.longitude}")
+    :runs => :literal("{@lines.size}")
+    :lines => :numbers(@lines)
+    :rejected => :words(@rejected.map(run => "{run.line}:{reason_name(run.reason)}"))
+    :notes => :sentences(@notes)
+  }
+}
+
+fn csv_text(value: Value?) -> Text {
+  present = value else return ""
+  match present {
+    :text(text) | :literal(text) => text
+    :numbers(numbers) => numbers.map(number => "{number}").join(" ")
+    :words(words) => words.join(" ")
+    :sentences(sentences) => sentences.join("; ")
+  }
+}
+
+pub fn dances_csv(decoded: Decoded, hive: Location, calibration: Calibration?) -> Text {
+  var text = csv_line(Column.all.map(column => "{column.name}"))
+  for row in dance_rows(decoded, hive, calibration) {
+    text.add(csv_line(Column.all.map(column => csv_text(row.value(column)))))
+  }
+
   text
 }

@@ -15,6 +15,9 @@ fn records(text: Str) -> List<List<Text>> { copy csv.rows(text, ',')[1..] }
 
 test "a file with no runs gives just the header" {
   expect runs_csv(decode("")) == "line,dance,time,bearing,point,duration,verdict,problem\n"
+  expect dances_csv(decode(""), greenwich.hive, none)
+    == "dance,start,bearing,point,spread,duration,distance,rough,latitude,longitude,runs,lines,"
+      + "rejected,notes\n"
 }
 
 test "a cell is quoted only for a comma, a quote or a line break" {
@@ -32,5 +35,13 @@ test "a time is in UTC, and its fraction is dropped and never rounded" {
     ("9999-12-31T23:59:59.9Z", "9999-12-31T23:59:59Z"),
   )
 
-  expect records(runs_csv(decode("a,{written},0,1")))[0][2] == printed
+  decoded = decode("a,{written},0,1")
+  expect records(runs_csv(decoded))[0][2] == printed
+  expect records(dances_csv(decoded, greenwich.hive, none))[0][1] == printed
+}
+
+test "a dance's notes are joined in the table's order" {
+  expect records(dances_csv(decode("a,{noon},0,1\na,{noon},0,4"), greenwich.hive, none))[0][13]
+    == "no bearing: fewer than 3 runs were accepted; "
+      + "uneven durations: line 3 is over three times the median"
 }

@@ -10,7 +10,7 @@ import ./report
 import ./runs
 import ./sun
 
-type Format = table | runs
+type Format = table | csv | runs
 
 // Turns tracked waggle runs into compass bearings.
 //
@@ -23,7 +23,8 @@ data Options {
   longitude: sun.Longitude,   // of the hive, negative if west
   tilt: runs.Angle = 0.0,     // of the camera: the angle of a run that goes straight up the comb
   calibration: Calibration?,  // SECONDS=METERS for known flights, as in 0.4=100,1.7=1000
-  format: Format = :table,    // of the output, where runs is CSV with a row for each run
+  // of the output, where csv has a row for each dance, and runs for each run
+  format: Format = :table,
 }
 
 Options is cli.Cli {
@@ -72,6 +73,7 @@ fn main() -> u8 {
   decoded = dances.decode(input, dances.Setup { hive, tilt: options.tilt })
   output = match options.format {
     :table => report.render(decoded, options.calibration)
+    :csv => export.dances_csv(decoded, hive, options.calibration)
     :runs => export.runs_csv(decoded)
   }
 

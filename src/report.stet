@@ -36,7 +36,7 @@ fn distance_text(distance: Distance) -> Text {
   }
 }
 
-fn distance_of(dance: Dance, calibration: Calibration?) -> Distance? {
+pub fn distance_of(dance: Dance, calibration: Calibration?) -> Distance? {
   claim match (calibration, dance.mean_duration()) {
     (some(points), some(seconds)) => result is some(found) and found == points.distance(seconds)
     else => result is none
@@ -66,7 +66,7 @@ fn uneven_durations(line: Int) -> Text {
 }
 
 // Explains what's missing from a dance's row, or shouldn't be trusted.
-fn notes(dance: Dance, calibration: Calibration?) -> List<Text> {
+pub fn notes(dance: Dance, calibration: Calibration?) -> List<Text> {
   // A dance is said to be outside the calibration exactly when it is.
   claim result.has(rough_distance) == (distance_of(dance, calibration) is some(:extrapolated(_)))
   claim result.has(no_distance) == (distance_of(dance, calibration) is some(:unknown))
