@@ -1,5 +1,6 @@
 // Writes the decoded dances for other programs to read. Unlike the table, an export keeps every
 // character of a dance's name.
+import json
 import time
 import ./calibration { Calibration, Distance }
 import ./compass
@@ -70,7 +71,7 @@ pub fn runs_csv(decoded: Decoded) -> Text {
   text
 }
 
-// A row of csv. With no name, it's the last row, for the rejected runs that have no dance.
+// A row of csv, or a feature of geojson. The one with no name is for the runs that have no dance.
 data DanceRow {
   name: Text? = none,
   start: Moment? = none,
@@ -181,4 +182,46 @@ pub fn dances_csv(decoded: Decoded, hive: Location, calibration: Calibration?) -
   }
 
   text
+}
+
+fn json_text(value: Value?) -> Text {
+  present = value else return "null"
+  match present {
+    :text(text) => json.quote(text)
+    :literal(text) => text
+    :numbers(numbers) => json.encode(numbers)
+    :words(texts) | :sentences(texts) => json.encode(texts)
+  }
+}
+
+fn geometry(place: Goal?) -> Text {
+  point = place else return "null"
+  json.object()
+    .text("type", "Point")
+    .raw("coordinates", "[{point.longitude},{point.latitude}]")
+    .finish()
+}
+
+fn DanceRow.feature(self) -> Text {
+  var properties = json.object()
+  for column in Column.all {
+    if column is :latitude | :longitude { continue }
+    properties = properties.raw(column.name, json_text(@value(column)))
+  }
+
+  json.object()
+    .text("type", "Feature")
+    .raw("geometry", geometry(@goal))
+    .object("properties", properties)
+    .finish()
+}
+
+pub fn geojson(decoded: Decoded, hive: Location, calibration: Calibration?) -> Text {
+  var text = `{"type":"FeatureCollection","features":[`
+  for index, row in dance_rows(decoded, hive, calibration) {
+    text.add(if index == 0 { "\n" } else { ",\n" })
+    text.add(row.feature())
+  }
+
+  text + "\n]\}\n"
 }

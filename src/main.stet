@@ -10,7 +10,7 @@ import ./report
 import ./runs
 import ./sun
 
-type Format = table | csv | runs
+type Format = table | csv | geojson | runs
 
 // Turns tracked waggle runs into compass bearings.
 //
@@ -23,9 +23,8 @@ data Options {
   longitude: sun.Longitude,   // of the hive, negative if west
   tilt: runs.Angle = 0.0,     // of the camera: the angle of a run that goes straight up the comb
   calibration: Calibration?,  // SECONDS=METERS for known flights, as in 0.4=100,1.7=1000
-  // of the output, where csv has a row for each dance, and runs for each run
-  format: Format = :table,
-}
+  format: Format = :table,    // csv and geojson list the dances, and runs lists the runs as CSV
+} where format != :geojson or calibration is not none, "--format geojson needs --calibration"
 
 Options is cli.Cli {
   file as "FILE",
@@ -74,6 +73,7 @@ fn main() -> u8 {
   output = match options.format {
     :table => report.render(decoded, options.calibration)
     :csv => export.dances_csv(decoded, hive, options.calibration)
+    :geojson => export.geojson(decoded, hive, options.calibration)
     :runs => export.runs_csv(decoded)
   }
 

@@ -759,3 +759,50 @@ test "a goal can be on or across the date line" with scenarios {
     expect run_command("{options} --format csv", input) == CommandResult { stdout }
   })
 }
+
+test "geojson has a feature for each dance, one to a line" with scenarios {
+  stdout = `
+    {"type":"FeatureCollection","features":[
+    {"type":"Feature","geometry":{"type":"Point","coordinates":[9.97530,49.77407]},"properties":{"dance":"blue-12","start":"2026-06-21T08:15:02Z","bearing":150,"point":"SSE","spread":7,"duration":1.25,"distance":761,"rough":false,"runs":4,"lines":[2,3,5,7],"rejected":["4:reversed","6:outlier"],"notes":[]}},
+    {"type":"Feature","geometry":{"type":"Point","coordinates":[9.96500,49.80295]},"properties":{"dance":"red-7","start":"2026-06-21T13:40:31Z","bearing":352,"point":"N","spread":4,"duration":3.08,"distance":2577,"rough":true,"runs":3,"lines":[8,9,10],"rejected":[],"notes":["rough distance: the duration is outside the calibration"]}},
+    {"type":"Feature","geometry":null,"properties":{"dance":"white-3","start":"2026-06-21T14:02:10Z","bearing":null,"point":null,"spread":null,"duration":0.62,"distance":271,"rough":false,"runs":2,"lines":[11,12],"rejected":[],"notes":["no bearing: fewer than 3 runs were accepted"]}}
+    ]}
+
+    `
+
+  with_tool(() => {
+    expect run_command("{wurzburg} --format geojson", input: example_runs)
+      == CommandResult { stdout }
+  })
+}
+
+test "geojson has null or an empty array for what's missing" with scenarios {
+  stdout = `
+    {"type":"FeatureCollection","features":[
+    {"type":"Feature","geometry":{"type":"Point","coordinates":[-0.01098,51.50000]},"properties":{"dance":"Zoë, \"red\"","start":"2026-06-13T11:59:59Z","bearing":270,"point":"W","spread":3,"duration":1.20,"distance":760,"rough":true,"runs":3,"lines":[2,8,11],"rejected":["5:unreadable","6:reversed","12:reversed"],"notes":["rough distance: the duration is outside the calibration","narrow lead: the opposite direction has only one run fewer"]}},
+    {"type":"Feature","geometry":null,"properties":{"dance":"tie","start":"2026-06-13T12:00:00Z","bearing":null,"point":null,"spread":null,"duration":null,"distance":null,"rough":null,"runs":0,"lines":[],"rejected":["3:undecided","9:undecided"],"notes":["no bearing: fewer than 3 runs were accepted"]}},
+    {"type":"Feature","geometry":null,"properties":{"dance":"hive\\2","start":null,"bearing":null,"point":null,"spread":null,"duration":null,"distance":null,"rough":null,"runs":0,"lines":[],"rejected":["7:unreadable"],"notes":["no bearing: fewer than 3 runs were accepted"]}},
+    {"type":"Feature","geometry":null,"properties":{"dance":null,"start":null,"bearing":null,"point":null,"spread":null,"duration":null,"distance":null,"rough":null,"runs":0,"lines":[],"rejected":["4:unreadable","10:unreadable"],"notes":[]}}
+    ]}
+
+    `
+
+  options = "{greenwich} --calibration 0.5=200,1=600 --format geojson"
+  with_tool(() => {
+    expect run_command(options, input: awkward) == with_four_unreadable(stdout)
+  })
+}
+
+test "geojson is refused without a calibration" with scenarios {
+  input = """
+    {header}a,2026-06-13T12:00:00Z,0,1
+    a,2026-06-13T12:00:03Z,0,1
+    a,2026-06-13T12:00:06Z,0,1
+    """
+
+  with_tool(() => {
+    result = run_command("{greenwich} --format geojson", input)
+    expect result.exit_code == 2 and result.stdout == ""
+    expect result.stderr.contains("--format geojson needs --calibration")
+  })
+}
