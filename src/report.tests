@@ -1,12 +1,10 @@
 // These tests go from a file's text to the printed report, and read the rules off what's printed.
 import random
 import tasks
-import time
-import extra/space
 import ./dances { Setup }
 import ./runs
+import ./samples { Filming, Sample, rows_under }
 import ./sun
-import ./sun_model { UnixSeconds }
 
 const noon = "2026-06-13T12:00:00Z"
 const header = "dance,time,angle,duration\n"
@@ -16,52 +14,10 @@ fn report_on(text: Str, setup: Setup) -> Text {
   render(dances.decode(runs.parse(text), setup), Calibration.read("0=0,1=1000"))
 }
 
-type Name = a | b | c
-type Degrees = Int where 0 <= it < 360
-type Wobble = Int where -30 <= it <= 30
-type Tenths = Int where 1 <= it <= 9
-type Kind = waggle(Wobble) | tight_waggle | return_run(Wobble) | stray(Degrees) | lost_by_tracker
-
-// The run is filmed `delay` seconds after the start, so a dance's runs can be hours apart.
-data Sample { dance: Name, kind: Kind, tenths: Tenths, delay: u16 }
-
-// `truth` is the bearing of the flowers.
-data Filming { setup: Setup, start: UnixSeconds, truth: Degrees }
-
-// Returns where the run points on the ground.
-fn Sample.bearing(self, truth: Int) -> Int? {
-  match @kind {
-    :waggle(wobble) => (truth + wobble).floor_mod(360)
-    :tight_waggle => truth
-    :return_run(wobble) => (truth + 180 + wobble) % 360
-    :stray(degrees) => degrees
-    :lost_by_tracker => none
-  }
-}
-
-// Works backward from the bearing, as a bee does, to the angle that the tracker would report.
-fn Sample.row(self, filming: Filming) -> Text {
-  filmed = Moment.from_seconds(filming.start + @delay)
-  azimuth = space.angle_of(sun.position(filming.setup.hive, filmed).azimuth).to_degrees()
-  angle = @bearing(filming.truth).map(bearing => {
-    "{(F64(bearing) - azimuth + filming.setup.tilt).floor_mod(360.0)}"
-  })
-
-  "{@dance.name},{time.format(filmed)},{angle else "NaN"},0.{@tenths}"
-}
-
 fn report_on_rows(rows: [Text], setup: Setup) -> Text { report_on(header + rows.join("\n"), setup) }
 
 fn Filming.report(self, samples: [Sample]) -> Text {
   report_on_rows(samples.map(sample => sample.row(self)), @setup)
-}
-
-// Returns the cells of each row under a title. Two or more spaces separate the cells.
-fn rows_under(title: Str, printed: Str) -> List<List<Text>> {
-  (_, some(rest)) = printed.cut_text("{title}\n") else return []
-  rest.cut_text("\n\n").0.lines()[1..].map(row => {
-    row.split_text("  ").filter(cell => not cell.is_blank()).map(cell => "{cell.trim()}")
-  })
 }
 
 fn lines_of(dance_cells: [Text]) -> List<Int> {
