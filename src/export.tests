@@ -4,6 +4,7 @@ import json
 import unicode
 import ./dances { Setup }
 import ./runs
+import ./samples { Filming, Sample, rows_under }
 import ./sun
 
 const noon = "2026-06-13T12:00:00Z"
@@ -87,4 +88,173 @@ test "a name that's all space of any kind is no name" {
     space = Char.of(u32(code)) else continue
     if space.is_space() { expect decode("\"{space}\",{noon},0,1").dances.is_empty() }
   }
+}
+
+// From 0.1 to 0.9 s, these give distances inside and outside the points, below 0 and over 100 km.
+table Scale | points: Str {
+  absent    | ""
+  near      | "0.3=100,0.7=900"
+  far       | "0.1=0,0.4=100000"
+}
+
+// What each format prints for one file. `dances` and `runs` are the rows of csv and of runs.
+data Outputs { table: Text, dances: List<List<Text>>, geojson: Text, runs: List<List<Text>> }
+
+fn Outputs.new(samples: [Sample], filming: Filming, scale: Scale) -> Outputs {
+  // A row of one cell is a run with no dance.
+  rows = samples.map(sample => if sample.delay % 7 == 6 { "x" } else { sample.row(filming) })
+  decoded = dances.decode(runs.parse(header + rows.join("\n")), filming.setup)
+  (hive, calibration) = (filming.setup.hive, Calibration.read(scale.points))
+  Outputs {
+    table: report.render(decoded, calibration),
+    dances: records(dances_csv(decoded, hive, calibration)),
+    geojson: geojson(decoded, hive, calibration),
+    runs: records(runs_csv(decoded)),
+  }
+}
+
+// Writes a cell as the table does.
+fn with_unit(cell: Str, unit: Str) -> Text {
+  if cell.is_empty() { "-" } else { "{cell}{unit}" }
+}
+
+test "csv has the table's dances, figures and notes" (
+  samples: List<Sample>,
+  filming: Filming,
+  scale: Scale,
+) {
+  outputs = Outputs(samples, filming, scale)
+  var figures = List<List<Text>>(), notes = List<List<Text>>()
+  for cells in outputs.dances {
+    [name, _, bearing, point, spread, duration, distance, rough, _, _, count, lines, _, noted] =
+      cells[..] else panic("a row has 14 cells")
+    if name.is_empty() { continue }
+    expect if distance.is_empty() { rough == "" } else { rough is "true" | "false" }
+    figures.push([
+      name,
+      with_unit(bearing, "° {point}"),
+      with_unit(spread, "°"),
+      with_unit(duration, " s"),
+      with_unit(if rough == "true" { "~{distance}" } else { distance }, " m"),
+      count,
+      with_unit(lines, ""),
+    ])
+
+    for note in noted.split_text("; ") {
+      if not note.is_empty() { notes.push([name, note]) }
+    }
+  }
+
+  expect figures == rows_under("Dances", outputs.table)
+  expect notes == rows_under("Notes", outputs.table)
+}
+
+test "runs has each run once, with its own figures and the table's verdict" (
+  samples: List<Sample>,
+  filming: Filming,
+) {
+  outputs = Outputs(samples, filming, :absent)
+  rejected = rows_under("Rejected runs", outputs.table)
+  expect outputs.runs.size == samples.size
+  for index, cells in outputs.runs {
+    [line, name, filmed, bearing, point, duration, verdict, problem] =
+      cells[..] else panic("a row has 8 cells")
+    expect line == "{index + 2}"
+
+    sample = samples[index]
+    listed = rejected.first_where(row => row[0] == line)
+    if verdict == "unreadable" {
+      expect listed == [line, with_unit(name, ""), "unreadable: {problem}"]
+      expect [filmed, bearing, point, duration].all(cell => cell.is_empty())
+      continue
+    }
+
+    expect name == sample.dance.name and problem == ""
+    expect time.parse(filmed) == Moment.from_seconds(filming.start + sample.delay)
+    expect bearing.to_int() == sample.bearing(filming.truth) and duration == "0.{sample.tenths}0"
+    match listed {
+      some(row) => expect row[2].starts_with("{verdict}: points {bearing}° {point},")
+      none => expect verdict == "accepted"
+    }
+  }
+}
+
+test "csv has each run once, with the dance and the verdict that runs gives it" (
+  samples: List<Sample>,
+  filming: Filming,
+) {
+  outputs = Outputs(samples, filming, :absent)
+  var listed = 0
+  for index, cells in outputs.dances {
+    own = outputs.runs.filter(run => run[1] == cells[0])
+    accepted = own.filter(run => run[6] == "accepted").map(run => run[0])
+    rejected = own.filter(run => run[6] != "accepted").map(run => "{run[0]}:{run[6]}")
+    expect cells[11] == accepted.join(" ") and cells[12] == rejected.join(" ")
+    expect cells[1] == (own.map(run => run[2]).filter(filmed => filmed != "").min() else "")
+    if cells[0].is_empty() {
+      expect index == outputs.dances.size - 1 and not own.is_empty()
+    }
+
+    listed += own.size
+  }
+
+  expect listed == samples.size
+}
+
+test "a goal comes from its row's printed bearing and distance" (
+  samples: List<Sample>,
+  filming: Filming,
+  scale: Scale,
+) {
+  for cells in Outputs(samples, filming, scale).dances {
+    if cells[2].to_int() is some(bearing)
+        and cells[6].to_float() is some(meters)
+        and meters <= 1e5 {
+      expected =
+        goal.find(filming.setup.hive, bearing, :calibrated(meters)) else panic("it's within 100 km")
+      expect (cells[8], cells[9]) == ("{expected.latitude}", "{expected.longitude}")
+    } else {
+      expect cells[8] == "" and cells[9] == ""
+    }
+  }
+}
+
+// Writes a JSON value as csv does.
+fn as_cell(node: json.Node, separator: Str = " ") -> Text {
+  match node.value() {
+    :null => ""
+    :bool(flag) => "{flag}"
+    :number(text) | :text(text) => text
+    :list(items) => items.map(item => as_cell(item)).join(separator)
+    :object(_) | :missing | :raw => panic("csv has no such value")
+  }
+}
+
+test "geojson has a feature for each row of csv, with the same values" (
+  samples: List<Sample>,
+  filming: Filming,
+  scale: Scale,
+) {
+  outputs = Outputs(samples, filming, scale)
+  collection = json.parse(outputs.geojson)
+  var rows = List<List<Text>>()
+  for feature in collection.at("features").items() {
+    var cells = List<Text>()
+    for member in feature.at("properties").entries() {
+      cells.push(as_cell(member.value, if member.name == "notes" { "; " } else { " " }))
+    }
+
+    place = feature.at("geometry")
+    for axis in [0, 1] {
+      cells.insert(
+        8,
+        if place.value() is :null { "" } else { as_cell(place.at("coordinates").item(axis)) },
+      )
+    }
+
+    rows.push(cells)
+  }
+
+  expect rows == outputs.dances
+  expect outputs.geojson.lines().size == rows.size + 2
 }

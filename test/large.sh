@@ -1,5 +1,5 @@
 #!/bin/sh
-# Decodes a million runs: half of them in dances of ten, and half in one huge dance.
+# Decodes a million runs in each format: half of them in dances of ten, and half in one huge dance.
 set -eu
 
 # In each ten runs, seven point 30° right of the noon sun, two are reversed and one is an outlier.
@@ -18,3 +18,21 @@ test "$(tail -n 1 out)" = "1,000,000 runs in 50,001 dances: 700,000 accepted, 30
 test "$(grep -c '210° SSW .* 1.50 s  *1000 m' out)" = 50001
 test "$(grep -c 'reversed:' out)" = 200000
 test "$(grep -c 'outlier:' out)" = 100000
+
+export_as() {
+  "$PROGRAM" runs.csv --latitude 51.5 --longitude 0 --calibration 1=500,2=1500 --format "$1" > out
+}
+
+export_as csv
+test "$(wc -l < out)" -eq 50002
+test "$(grep -c ',210,SSW,.*,1.50,1000,false,51.49221,-0.00722,' out)" = 50001
+test "$(grep -o ':reversed' out | wc -l)" -eq 200000
+
+export_as geojson
+test "$(wc -l < out)" -eq 50003
+test "$(grep -cF '"coordinates":[-0.00722,51.49221]' out)" = 50001
+test "$(grep -o ':outlier' out | wc -l)" -eq 100000
+
+export_as runs
+test "$(awk -F, 'NR > 1 && $1 == NR' out | wc -l)" -eq 1000000
+test "$(grep -c ',accepted,$' out)" = 700000
