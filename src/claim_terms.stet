@@ -7,17 +7,19 @@ spec fn times_read(input: [Run], name: Str, line: Int) -> Int {
   input.count(run => run.dance == name and run.line == line)
 }
 
-spec fn times_aimed(aimed: [AimedRun], line: Int) -> Int { aimed.count(run => run.line == line) }
+pub spec fn times_aimed(aimed: [AimedRun], line: Int) -> Int {
+  aimed.count(run => run.line == line)
+}
 
 spec fn times_grouped(groups: [Group], name: Str, line: Int) -> Int {
   groups.sum(group => if group.key == name { times_aimed(group.value, line) } else { 0 })
 }
 
-spec fn times_accepted(dances: [Dance], name: Str, line: Int) -> Int {
+pub spec fn times_accepted(dances: [Dance], name: Str, line: Int) -> Int {
   dances.sum(dance => if dance.name == name { times_aimed(dance.accepted, line) } else { 0 })
 }
 
-spec fn times_rejected(rejected: [Rejection], name: Str, line: Int) -> Int {
+pub spec fn times_rejected(rejected: [Rejection], name: Str, line: Int) -> Int {
   rejected.count(rejection => rejection.dance == name and rejection.line == line)
 }
 
@@ -110,6 +112,13 @@ spec fn outnumbers(accepted: Int, rivals: Int) -> Bool { rivals == 0 or accepted
 spec fn leads(dance: Dance, rejected: [Rejection]) -> Bool {
   outnumbers(dance.accepted.size, count_reversed(rejected, dance.name))
     and outnumbers(dance.accepted.size, count_outliers(rejected, dance.name))
+}
+
+// This says when a dance starts.
+
+spec fn is_earliest(start: Moment?, aimed: [AimedRun]) -> Bool {
+  time = start else return aimed.is_empty()
+  aimed.any(run => run.filmed == time) and aimed.all(run => run.filmed >= time)
 }
 
 // These say when a dance has a long pause, without putting its runs in any order.

@@ -105,6 +105,7 @@ fn sift(name: Str, candidates: [AimedRun]) -> (Dance, List<Rejection>) {
   claim result.0.name == name and is_sifted_from(candidates, result.0) and leads(result.0, result.1)
   claim result.0.reversed_runs == count_reversed(result.1, name)
   claim result.0.has_long_pause == pauses(candidates)
+  claim is_earliest(result.0.start, candidates)
   claim every rejection in result.1 {
     rejection.dance == name and is_misfit_in(candidates, result.0.heading, rejection)
   }
@@ -159,6 +160,10 @@ fn group_by_dance(input: [Run], setup: Setup) -> (List<Group>, List<Rejection>) 
   }
 
   claim every rejection in result.1 { is_unreadable_in(input, rejection) }
+  claim every rejection in result.1 {
+    rejection.dance.is_empty() or result.0.any(group => group.key == rejection.dance)
+  }
+
   claim every name: Text {
     every line: Int {
       times_grouped(result.0, name, line) + times_rejected(result.1, name, line)
@@ -204,6 +209,11 @@ pub fn decode(input: [Run], setup: Setup) -> Decoded {
     }
   }
 
+  // A rejected run that has a name belongs to a dance that's reported.
+  claim every rejection in result.rejected {
+    rejection.dance.is_empty() or result.dances.any(dance => dance.name == rejection.dance)
+  }
+
   // No two dances have one name.
   claim result.dances.all_distinct(dance => dance.name)
 
@@ -228,6 +238,11 @@ pub fn decode(input: [Run], setup: Setup) -> Decoded {
     dance.has_long_pause == pauses(readable_runs_of(input, dance.name, setup))
   }
 
+  // So is its start.
+  claim every dance in result.dances {
+    is_earliest(dance.start, readable_runs_of(input, dance.name, setup))
+  }
+
   (groups, unreadable) = group_by_dance(input, setup)
   var dances = List<Dance>(), rejected = unreadable
   for at, group in groups {
@@ -237,6 +252,10 @@ pub fn decode(input: [Run], setup: Setup) -> Decoded {
 
     invariant every dance in dances {
       dance.has_long_pause == pauses(readable_runs_of(input, dance.name, setup))
+    }
+
+    invariant every dance in dances {
+      is_earliest(dance.start, readable_runs_of(input, dance.name, setup))
     }
 
     invariant every rejection in rejected { is_justified(rejection, input, setup, dances) }

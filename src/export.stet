@@ -31,15 +31,61 @@ type Verdict = accepted(RunFigures) | rejected(Reason)
 
 data RunRow { line: Int, dance: Str, verdict: Verdict }
 
+spec fn times_shown(rows: [RunRow], name: Str, line: Int, is_accepted: Bool) -> Int {
+  rows.count(
+    row => row.dance == name and row.line == line and (row.verdict is :accepted(_)) == is_accepted
+  )
+}
+
 fn run_rows(decoded: Decoded) -> List<RunRow> {
+  // No run is lost, repeated or moved to another dance, or changes between accepted and rejected.
+  claim every name: Text {
+    every line: Int {
+      times_shown(result, name, line, true) == dances.times_accepted(decoded.dances, name, line)
+        and times_shown(result, name, line, false)
+          == dances.times_rejected(decoded.rejected, name, line)
+    }
+  }
+
+  claim every i in 1..result.size { result[i - 1].line <= result[i].line }
+
   var rows = List<RunRow>()
-  for dance in decoded.dances {
-    for run in dance.accepted {
+  for done, dance in decoded.dances {
+    invariant every name: Text {
+      every line: Int {
+        times_shown(rows, name, line, true)
+            == dances.times_accepted(decoded.dances[..done], name, line)
+          and times_shown(rows, name, line, false) == 0
+      }
+    }
+
+    for at, run in dance.accepted {
+      invariant every name: Text {
+        every line: Int {
+          times_shown(rows, name, line, true)
+              == dances.times_accepted(decoded.dances[..done], name, line)
+                + (if dance.name == name {
+                  dances.times_aimed(dance.accepted[..at], line)
+                } else {
+                  0
+                })
+            and times_shown(rows, name, line, false) == 0
+        }
+      }
+
       rows.push(RunRow { line: run.line, dance: dance.name, verdict: :accepted(run.figures()) })
     }
   }
 
-  for run in decoded.rejected {
+  for at, run in decoded.rejected {
+    invariant every name: Text {
+      every line: Int {
+        times_shown(rows, name, line, true) == dances.times_accepted(decoded.dances, name, line)
+          and times_shown(rows, name, line, false)
+            == dances.times_rejected(decoded.rejected[..at], name, line)
+      }
+    }
+
     rows.push(RunRow { line: run.line, dance: run.dance, verdict: :rejected(run.reason) })
   }
 
@@ -90,6 +136,12 @@ fn dance_row(
   hive: Location,
   calibration: Calibration?,
 ) -> DanceRow {
+  // A dance has a goal exactly when it has a bearing, and a distance that rounds to 100 km or less.
+  claim (result.goal is not none)
+    == (dance.accepted.size >= 3
+      and result.distance?.meters() is some(meters)
+      and meters < 100_000.5)
+
   course = dance.course()
   distance = report.distance_of(dance, calibration)
   DanceRow {
@@ -109,6 +161,20 @@ fn dance_row(
 }
 
 fn dance_rows(decoded: Decoded, hive: Location, calibration: Calibration?) -> List<DanceRow> {
+  // Each dance has a row, in the table's order, with its own accepted and rejected runs.
+  claim result.size >= decoded.dances.size and every i in 0..decoded.dances.size {
+    result[i].name == decoded.dances[i].name
+      and result[i].lines == decoded.dances[i].accepted.map(run => run.line)
+      and result[i].rejected == decoded.rejected.filter(run => run.dance == decoded.dances[i].name)
+  }
+
+  // There's one more row just if some runs have no name, and it lists those.
+  spec nameless = decoded.rejected.filter(run => run.dance == "")
+  claim result.size == decoded.dances.size + if nameless.is_empty() { 0 } else { 1 }
+  claim every row in result[decoded.dances.size..] {
+    row.name is none and row.lines.is_empty() and row.rejected == nameless
+  }
+
   by_dance = decoded.rejected.group_by(run => run.dance)
   var rows = decoded.dances.map(dance => {
     dance_row(dance, by_dance.get(dance.name) else [], hive, calibration)
@@ -143,6 +209,11 @@ type Value =
 
 // Returns none for what's missing.
 fn DanceRow.value(self, column: Column) -> Value? {
+  // A distance from outside the calibration is marked, and no other is.
+  claim if column == :rough {
+    (result is some(:literal("true"))) == (@distance is some(:extrapolated(_)))
+  }
+
   match column {
     :dance => :text(try @name)
     :start => :text(time_text(try @start))
