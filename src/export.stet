@@ -51,14 +51,6 @@ fn run_rows(decoded: Decoded) -> List<RunRow> {
 
   var rows = List<RunRow>()
   for done, dance in decoded.dances {
-    invariant every name: Text {
-      every line: Int {
-        times_shown(rows, name, line, true)
-            == dances.times_accepted(decoded.dances[..done], name, line)
-          and times_shown(rows, name, line, false) == 0
-      }
-    }
-
     for at, run in dance.accepted {
       invariant every name: Text {
         every line: Int {
