@@ -128,6 +128,9 @@ fn dance_row(
   hive: Location,
   calibration: Calibration?,
 ) -> DanceRow {
+  claim result.start == dance.start
+  claim identical(result.distance, report.distance_of(dance, calibration))
+
   // A dance has a goal exactly when it has a bearing, and a distance that rounds to 100 km or less.
   claim (result.goal is not none)
     == (dance.accepted.size >= 3
