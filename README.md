@@ -1,7 +1,8 @@
 # Waggle Dance Decoder
 
 `waggle` reads tracked waggle runs from the vertical comb of an observation hive, and says where each
-dance points: a compass bearing, and a distance if you give it a calibration.
+dance points: a compass bearing, and a distance if you give it a calibration. It can also put the
+dances on a map, and export them.
 
 ## Running it
 
@@ -50,10 +51,65 @@ among its cells is a new header, and the rows below it are read by its columns. 
 | `--latitude`, `--longitude` | The hive's location in degrees. South and west are negative |
 | `--tilt` | The angle that the tracker would give to a run straight up the comb, which you can read off a plumb line. It's 0 by default |
 | `--calibration` | Two or more `SECONDS=METERS` points. Straight lines join them, so two points make a linear calibration. A distance beyond the points is marked `~`. Without this option there are no distances |
+| `--format` | `table`, which is the report above and the default, or one of the exports below: `csv`, `geojson` or `runs` |
 
 The exit code is 0 if every row could be read, 1 if the report was printed but lists unreadable rows,
 2 if the options or the whole file were refused, and 3 if the report couldn't be written. It's 141 if
 the reader of a pipe went away.
+
+## Making a map
+
+    tmp/main examples/runs.csv --latitude 49.78 --longitude 9.97 --tilt 2.5 \
+      --calibration 0.4=100,1.3=800,2.2=1700 --format geojson > dances.geojson
+
+Open dances.geojson in a map program. In QGIS, drag it onto the window, over a base map. Each dance
+that has a goal is a point, which you can label by `dance` and filter by `start` or `rough`. The
+others are in the layer's table, but not on the map. `geojson` is refused without `--calibration`.
+
+A dance's goal is where you arrive by leaving the hive on its printed bearing, and following a great
+circle for its printed distance, on a sphere of radius 6,371,000 m. A dance has one if it has a
+bearing, and a printed distance of at most 100,000 m, rough or not.
+
+**A goal is an estimate.** At 1 km, each degree is 17 m, so a spread of 7° is about 120 m to either
+side, whatever the five decimals suggest. The distance is only as good as your calibration. Read a
+dance's `notes` before you trust its point.
+
+## Exports
+
+`--format csv` has a row for each dance, in the table's order. For the example, that's
+
+    dance,start,bearing,point,spread,duration,distance,rough,latitude,longitude,runs,lines,rejected,notes
+    blue-12,2026-06-21T08:15:02Z,150,SSE,7,1.25,761,false,49.77407,9.97530,4,2 3 5 7,4:reversed 6:outlier,
+    red-7,2026-06-21T13:40:31Z,352,N,4,3.08,2577,true,49.80295,9.96500,3,8 9 10,,rough distance: the duration is outside the calibration
+    white-3,2026-06-21T14:02:10Z,,,,0.62,271,false,,,2,11 12,,no bearing: fewer than 3 runs were accepted
+
+| Column | What it holds |
+|-|-|
+| `start` | The time of the dance's earliest readable run, accepted or not, in UTC and without any fraction of a second |
+| `bearing` to `distance`, `runs`, `lines` | What the table has, without units or `~`. `point` is the compass point |
+| `rough` | `true` for a distance that has a `~`, and `false` for one that hasn't |
+| `latitude`, `longitude` | The goal. A longitude is at least -180 and less than 180 |
+| `rejected` | The line and verdict of each rejected run, in order of line |
+| `notes` | The table's notes, joined by `; ` |
+
+Whatever is missing is an empty cell. If any rejected runs have no dance name, one last row lists
+them, and has only `runs` and `rejected`.
+
+`--format geojson` has a feature for each of those rows. Its geometry is the goal or null, and its
+properties are the other columns. `lines`, `rejected` and `notes` are arrays, and anything else
+that's missing is null.
+
+`--format runs` is CSV for statistics, with a row for every run, in order of line:
+
+    line,dance,time,bearing,point,duration,verdict,problem
+    2,blue-12,2026-06-21T08:15:02Z,144,SE,1.21,accepted,
+
+The bearing is the run's own, even if its dance has none. `verdict` is `accepted`, `reversed`,
+`outlier`, `undecided` or `unreadable`. An unreadable run has a `problem`, and no time or figures.
+
+Exports are UTF-8, and nothing is added to a name to protect it. A spreadsheet may take `=1+1` for
+a formula or `3-4` for a date, so import the `dance` column as text. Send an export of someone
+else's file to a file, since a name's control characters could act on your terminal.
 
 ## How a dance is decoded
 
@@ -119,14 +175,26 @@ Proved, for every input on which the program doesn't stop with an internal error
   and the next in time is more than 120 seconds later.
 - A dance gets the note on uneven durations exactly when an accepted run is longer than their median
   tripled, and it's for the first of the longest runs. The tripling is only tested.
+- A dance's start is the time of its earliest readable run, and it has none only if it has no such run.
+- A dance has a goal exactly when it has a bearing, and a distance of less than 100,000.5 m. The
+  goal's position is only tested.
+- The rows of `runs` have each run exactly once, in order of line, under its own dance's name, and
+  as accepted exactly when its dance accepted it.
+- The rows of `csv` and `geojson` are the dances in order, each with just its own accepted and
+  rejected runs, and then one for the rejected runs with no name, if there are any. Every rejected
+  run with a name has a dance. `rough` is `true` exactly for a distance outside the calibration.
 
 These proofs start from the runs that were read. Of what's printed, they cover only the `~` and the
-notes that they name.
+notes that they name. For an export, they end at its rows, before those are written as text.
 
 Only tested:
 - Reading the options and the file, and so that every row becomes a run. Writing the runs and figures
-  into the report, the notes about a missing or weak bearing, and the exit codes. The example above
-  is one of the tests.
+  into the report, the notes about a missing or weak bearing, and the exit codes. The examples above
+  are among the tests.
+- That a printed goal is within a meter of where its printed bearing and distance lead. It's compared
+  with a second method at generated places, and on every bearing at the poles and the date line.
+- Writing the exports. On generated files they're read back, and agree with each other and with the
+  table on every run, verdict and figure. A CSV reader and a JSON reader get generated names back.
 - That joined files give the runs that each gives alone.
 - That a clear dance gets a heading, and the right one, and that a toss-up is `undecided`. The
   arithmetic of a circular mean, and of the angle between two directions.
@@ -138,5 +206,6 @@ Only tested:
   dance's bearing, spread and duration, are compared with a plain model's.
 - That the order of the rows changes only the line numbers and the order of the report. The order
   of a dance's notes.
-- Size: a million runs are decoded correctly. Measured by hand, they take under two seconds and
-  about 280 MB. A million scattered runs under one name are much slower, and took up to a minute.
+- Size: a million runs are decoded correctly, in each format. Measured by hand, they take under two
+  seconds and about 300 MB, or up to three seconds and 800 MB if each is a dance of its own. A
+  million scattered runs under one name are much slower, and took up to a minute.

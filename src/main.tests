@@ -806,3 +806,15 @@ test "geojson is refused without a calibration" with scenarios {
     expect result.stderr.contains("--format geojson needs --calibration")
   })
 }
+
+test "README.md's commands for a map and its exports print what it says" with scenarios {
+  command = readme_between("## Making a map", " > dances.geojson").trim_prefix("tmp/main ")
+  arguments = command.replace("\\\n", "").words().list().join(" ")
+  scenarios.run(main, autostart: false, files: [("examples/runs.csv", example_runs)], () => {
+    expect run_command(arguments).stdout.count(`"Point"`) == 2
+    expect run_command("{arguments} --format csv").stdout
+      == readme_between("For the example, that's", "| Column") + "\n"
+    expect run_command("{arguments} --format runs").stdout
+      .starts_with(readme_between("every run, in order of line:", "The bearing is"))
+  })
+}
