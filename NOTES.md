@@ -23,6 +23,9 @@ None. The owner has settled the eight that were here, and their answers are unde
 12. Every format shows each of my runs exactly once, and the formats agree on every verdict and figure.
 13. Any CSV or JSON reader can read my export, and gets each dance's name back, whatever characters
     it has.
+14. With a declination, each bearing that I'm shown is the one to set on my compass, and the output
+    says that it's magnetic, even if the declination is 0.
+15. A declination changes no verdict, spread, duration, distance or note.
 
 ## Other rules that a user would notice
 - A row with a bad value, no dance name or the wrong number of cells is rejected as `unreadable`,
@@ -52,6 +55,10 @@ None. The owner has settled the eight that were here, and their answers are unde
   more than 85° high, or if half or more of its readable runs were rejected.
 - A goal is worked out from the printed bearing and distance, and not from the figures before they
   were rounded. So 100,000.4 m has a goal, and 100,000.5 m has none.
+- With a declination, a goal is where the printed magnetic bearing leads by compass, as rule 11
+  needs. So a declination with decimals can move a goal to one side, by under a degree as seen from
+  the hive. A whole number of degrees leaves it where it was.
+- A declination is written as the other angles are, so `+3` and `1e1` are numbers, and `3E` isn't.
 - A goal's latitude and longitude have exactly five decimals, and zero has no minus sign. A
   longitude that rounds to 180 is printed as -180.
 - A hive at a pole counts as just short of it, at its given longitude.
