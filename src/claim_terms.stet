@@ -53,7 +53,7 @@ spec fn is_sifted_from(candidates: [AimedRun], dance: Dance) -> Bool {
 
 spec fn are_figures_of(figures: RunFigures, run: AimedRun) -> Bool {
   figures.filmed == run.filmed
-    and figures.bearing == compass.bearing_of(run.direction)
+    and identical(figures.direction, run.direction)
     and figures.duration == run.duration
 }
 

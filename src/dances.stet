@@ -43,8 +43,8 @@ pub type Dance {
 // `spread` is in degrees.
 pub data Course { bearing: Bearing, spread: F64 }
 
-// What the user is told of a run that could be read. The bearing is the run's own.
-pub data RunFigures { filmed: Moment, bearing: Bearing, duration: Seconds }
+// What the user is told of a run that could be read. The direction is the run's own.
+pub data RunFigures { filmed: Moment, direction: Direction, duration: Seconds }
 
 pub type Reason =
   | unreadable(Problem)
@@ -78,7 +78,7 @@ fn aim(line: Int, measurement: Measurement, setup: Setup) -> AimedRun {
 }
 
 pub fn AimedRun.figures(self) -> RunFigures {
-  RunFigures { filmed: @filmed, bearing: compass.bearing_of(@direction), duration: @duration }
+  RunFigures { filmed: @filmed, direction: @direction, duration: @duration }
 }
 
 fn reason_to_reject(run: AimedRun, heading: Direction?) -> Reason? {

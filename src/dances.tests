@@ -23,6 +23,10 @@ fn one_dance(angles: [Angle], setup: Setup = greenwich) -> Decoded {
 fn Dance.lines(self) -> List<Int> { @accepted.map(run => run.line) }
 fn Dance.bearing(self) -> Bearing? { @course()?.bearing }
 
+fn RunFigures.shown(self) -> (Moment, Bearing, F64) {
+  (@filmed, compass.bearing_of(@direction), @duration)
+}
+
 test "up is toward the sun, and right is clockwise from it" {
   expect one_dance([0.0, 0.0, 0.0]).dances[0].bearing() == 180
   expect one_dance([80.0, 90.0, 100.0]).dances[0].bearing() == 270
@@ -57,18 +61,9 @@ test "rejected runs count toward neither the bearing nor the duration" {
 
   decoded = decode(input, greenwich)
   expect decoded.dances[0].bearing() == 210 and decoded.dances[0].mean_duration() == 3.0
-  expect decoded.rejected == [
-    Rejection {
-      line: 1,
-      dance: "a",
-      reason: :reversed(RunFigures { filmed: noon, bearing: 35, duration: 9.0 }),
-    },
-    Rejection {
-      line: 4,
-      dance: "a",
-      reason: :outlier(RunFigures { filmed: noon, bearing: 295, duration: 9.0 }),
-    },
-  ]
+  expect decoded.rejected.map(run => (run.line, run.dance)) == [(1, "a"), (4, "a")]
+  expect decoded.rejected[0].reason is :reversed(run) and run.shown() == (noon, 35, 9.0)
+  expect decoded.rejected[1].reason is :outlier(run) and run.shown() == (noon, 295, 9.0)
 }
 
 test "return runs that lean to one side don't bring a stray run in" {

@@ -86,8 +86,9 @@ fn run_rows(decoded: Decoded) -> List<RunRow> {
 }
 
 fn figure_cells(run: RunFigures) -> List<Text> {
-  point = compass.nearest_point(run.bearing)
-  [time_text(run.filmed), "{run.bearing}", point.label, run.duration.to_fixed(2)]
+  bearing = compass.bearing_of(run.direction)
+  point = compass.nearest_point(bearing)
+  [time_text(run.filmed), "{bearing}", point.label, run.duration.to_fixed(2)]
 }
 
 fn RunRow.cells(self) -> List<Text> {
@@ -160,14 +161,17 @@ fn dance_rows(decoded: Decoded, hive: Location, calibration: Calibration?) -> Li
   claim result.size >= decoded.dances.size and every i in 0..decoded.dances.size {
     result[i].name == decoded.dances[i].name
       and result[i].lines == decoded.dances[i].accepted.map(run => run.line)
-      and result[i].rejected == decoded.rejected.filter(run => run.dance == decoded.dances[i].name)
+      and identical(
+        result[i].rejected,
+        decoded.rejected.filter(run => run.dance == decoded.dances[i].name),
+      )
   }
 
   // There's one more row just if some runs have no name, and it lists those.
   spec nameless = decoded.rejected.filter(run => run.dance == "")
   claim result.size == decoded.dances.size + if nameless.is_empty() { 0 } else { 1 }
   claim every row in result[decoded.dances.size..] {
-    row.name is none and row.lines.is_empty() and row.rejected == nameless
+    row.name is none and row.lines.is_empty() and identical(row.rejected, nameless)
   }
 
   by_dance = decoded.rejected.group_by(run => run.dance)

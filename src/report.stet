@@ -3,7 +3,7 @@
 import unicode
 import ./calibration { Calibration, Distance }
 import ./compass { Bearing }
-import ./dances { Dance, Decoded, Reason, Rejection }
+import ./dances { Dance, Decoded, Reason, Rejection, RunFigures }
 
 const blank = "-"
 const sun_was_down = "the sun was down: check the times' offsets and the hive's location"
@@ -15,12 +15,14 @@ const long_pause = "long pause: these runs may be from more than one dance"
 
 fn bearing_text(bearing: Bearing) -> Text { "{bearing}° {compass.nearest_point(bearing).label}" }
 
+fn run_bearing(run: RunFigures) -> Text { bearing_text(compass.bearing_of(run.direction)) }
+
 fn reason_text(reason: Reason) -> Text {
   match reason {
     :unreadable(problem) => "unreadable: {problem.message}"
-    :reversed(run) => "reversed: points {bearing_text(run.bearing)}, opposite to its dance"
-    :outlier(run) => "outlier: points {bearing_text(run.bearing)}, off its dance's line"
-    :undecided(run) => "undecided: points {bearing_text(run.bearing)}, and no direction leads"
+    :reversed(run) => "reversed: points {run_bearing(run)}, opposite to its dance"
+    :outlier(run) => "outlier: points {run_bearing(run)}, off its dance's line"
+    :undecided(run) => "undecided: points {run_bearing(run)}, and no direction leads"
   }
 }
 
