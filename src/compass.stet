@@ -6,7 +6,10 @@ import extra/space
 // clockwise on a map, as bearings are.
 pub type Direction = Vec2<F64>
 
-// Whole degrees clockwise from true north.
+// Degrees from true north to magnetic north. East is positive.
+pub type Declination = F64 where -180.0 <= it <= 180.0, "has to be from -180 to 180"
+
+// Whole degrees clockwise from magnetic north if there's a declination, or else from true north.
 pub type Bearing = Int where 0 <= it <= 359
 
 // The angles are in half degrees, since the points are 22.5° apart.
@@ -30,9 +33,9 @@ pub table Point | label: Str | half_degrees: Int {
 }
 
 // Rounds to the nearest degree. It wraps after rounding, so that 359.7° is 0 and not 360.
-pub fn bearing_of(direction: Direction) -> Bearing {
-  degrees = space.angle_of(direction).to_degrees().round_half_ceiling()
-  whole = degrees.to_int() else panic("a direction is finite")
+pub fn bearing_of(direction: Direction, declination: Declination?) -> Bearing {
+  degrees = space.angle_of(direction).to_degrees() - (declination else 0.0)
+  whole = degrees.round_half_ceiling().to_int() else panic("a direction is finite")
   whole.floor_mod(360)
 }
 

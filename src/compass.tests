@@ -1,4 +1,6 @@
-fn rounded(degrees: F64) -> Bearing { bearing_of(space.direction_from_degrees(degrees)) }
+fn rounded(degrees: F64, declination: Declination? = none) -> Bearing {
+  bearing_of(space.direction_from_degrees(degrees), declination)
+}
 
 test "a direction is rounded to the nearest whole degree" {
   whole = each(0..360)
@@ -8,6 +10,29 @@ test "a direction is rounded to the nearest whole degree" {
 test "just west of north is 0, and never 360" {
   expect rounded(each(359.51, 359.999999, 360.0, -0.0, -1e-12)) == 0
   expect rounded(359.49) == 359
+}
+
+test "a declination is taken off before rounding" {
+  expect rounded(150.4, 2.7) == 148
+  expect rounded(150.4, -0.3) == 151
+}
+
+test "a magnetic bearing goes around past north, and is never 360" {
+  expect rounded(5.0, 15.0) == 350 and rounded(355.0, -15.0) == 10
+  expect rounded(10.0, 10.3) == 0 and rounded(350.0, -9.7) == 0
+  expect rounded(180.0, each(-180.0, 180.0)) == 0
+  expect rounded(0.0, each(-180.0, 180.0)) == 180
+}
+
+// This walks as a researcher does, and knows nothing of how the bearing was worked out.
+test "turning from the needle by the bearing faces the right way, to half a degree" (
+  hundredths: u16,
+  declination: Declination,
+) {
+  direction = space.direction_from_degrees(F64(hundredths) / 100.0)
+  needle = space.direction_from_degrees(declination)
+  facing = needle.rotate(space.direction_from_degrees(F64(bearing_of(direction, declination))))
+  expect space.signed_angle_between(facing, direction).abs().to_degrees() < 0.500001
 }
 
 test "the points go clockwise from north" {

@@ -14,7 +14,7 @@ fn verdicts(angles: [Int]) -> Text {
   found.map(verdict => verdict.name.first_bytes(1).upper_ascii()).join("")
 }
 
-fn mean_bearing(angles: [Int]) -> Int? { compass.bearing_of(try mean(directions_of(angles))) }
+fn mean_bearing(angles: [Int]) -> Int? { compass.bearing_of(try mean(directions_of(angles)), none) }
 
 test "the mean goes the short way around" {
   expect mean_bearing([350, 10]) == 0

@@ -3,7 +3,7 @@ part claim_terms
 
 import math
 import extra/space
-import ./compass { Bearing, Direction }
+import ./compass { Bearing, Declination, Direction }
 import ./consensus
 import ./runs { Angle, Measurement, Problem, Run, Seconds }
 import ./sun
@@ -299,16 +299,19 @@ pub fn decode(input: [Run], setup: Setup) -> Decoded {
 
 pub fn Dance.has_bearing(self) -> Bool { @accepted.size >= min_runs_for_bearing }
 
-pub fn Dance.course(self) -> Course? {
+pub fn Dance.course(self, declination: Declination?) -> Course? {
   claim (result is none) == (@accepted.size < 3)
   claim if result is some(course) {
-    @heading is some(heading) and course.bearing == compass.bearing_of(heading)
+    @heading is some(heading) and course.bearing == compass.bearing_of(heading, declination)
   }
 
   if not @has_bearing() { return none }
   heading = @heading else panic("accepted runs agree with a heading")
   directions = @accepted.map(run => run.direction)
-  Course { bearing: compass.bearing_of(heading), spread: consensus.spread(directions, heading) }
+  Course {
+    bearing: compass.bearing_of(heading, declination),
+    spread: consensus.spread(directions, heading),
+  }
 }
 
 // Among scattered runs, a few can agree by chance.

@@ -21,10 +21,10 @@ fn one_dance(angles: [Angle], setup: Setup = greenwich) -> Decoded {
 }
 
 fn Dance.lines(self) -> List<Int> { @accepted.map(run => run.line) }
-fn Dance.bearing(self) -> Bearing? { @course()?.bearing }
+fn Dance.bearing(self) -> Bearing? { @course(none)?.bearing }
 
 fn RunFigures.shown(self) -> (Moment, Bearing, F64) {
-  (@filmed, compass.bearing_of(@direction), @duration)
+  (@filmed, compass.bearing_of(@direction, none), @duration)
 }
 
 test "up is toward the sun, and right is clockwise from it" {
@@ -46,7 +46,7 @@ test "each run is turned by the sun at its own time" {
     run_of(3, "a", -68.0, filmed: noon + 3h),
   ]
 
-  course = decode(input, greenwich).dances[0].course() else panic("all three are accepted")
+  course = decode(input, greenwich).dances[0].course(none) else panic("all three are accepted")
   expect course.bearing == 180 and course.spread < 1.0
 }
 
@@ -184,5 +184,5 @@ test "the order of the runs changes no bit of a dance's figures" (
 }
 
 fn figures(input: [Run]) -> List<(Course?, F64?)> {
-  decode(input, greenwich).dances.map(dance => (dance.course(), dance.mean_duration()))
+  decode(input, greenwich).dances.map(dance => (dance.course(none), dance.mean_duration()))
 }

@@ -86,7 +86,7 @@ fn run_rows(decoded: Decoded) -> List<RunRow> {
 }
 
 fn figure_cells(run: RunFigures) -> List<Text> {
-  bearing = compass.bearing_of(run.direction)
+  bearing = compass.bearing_of(run.direction, none)
   point = compass.nearest_point(bearing)
   [time_text(run.filmed), "{bearing}", point.label, run.duration.to_fixed(2)]
 }
@@ -138,7 +138,7 @@ fn dance_row(
       and result.distance?.meters() is some(meters)
       and meters < 100_000.5)
 
-  course = dance.course()
+  course = dance.course(none)
   distance = report.distance_of(dance, calibration)
   DanceRow {
     name: dance.name,

@@ -106,7 +106,7 @@ fn Outputs.new(samples: [Sample], filming: Filming, scale: Scale) -> Outputs {
   decoded = dances.decode(runs.parse(header + rows.join("\n")), filming.setup)
   (hive, calibration) = (filming.setup.hive, Calibration.read(scale.points))
   Outputs {
-    table: report.render(decoded, calibration),
+    table: report.render(decoded, calibration, none),
     dances: records(dances_csv(decoded, hive, calibration)),
     geojson: geojson(decoded, hive, calibration),
     runs: records(runs_csv(decoded)),

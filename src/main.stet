@@ -4,6 +4,7 @@ import csv
 import io
 import system
 import ./calibration { Calibration }
+import ./compass { Declination }
 import ./dances
 import ./export
 import ./report
@@ -22,6 +23,7 @@ data Options {
   latitude: sun.Latitude,     // of the hive, negative if south
   longitude: sun.Longitude,   // of the hive, negative if west
   tilt: runs.Angle = 0.0,     // of the camera: the angle of a run that goes straight up the comb
+  declination: Declination?,  // for bearings from magnetic north: east positive, west negative
   calibration: Calibration?,  // SECONDS=METERS for known flights, as in 0.4=100,1.7=1000
   format: Format = :table,    // csv and geojson list the dances, and runs lists the runs as CSV
 } where format != :geojson or calibration is not none, "--format geojson needs --calibration"
@@ -31,6 +33,7 @@ Options is cli.Cli {
   latitude as "--latitude DEGREES",
   longitude as "--longitude DEGREES",
   tilt as "--tilt DEGREES",
+  declination as "--declination DEGREES",
   calibration as "--calibration POINTS",
   format as "--format"
 }
@@ -71,7 +74,7 @@ fn main() -> u8 {
   hive = sun.Location { latitude: options.latitude, longitude: options.longitude }
   decoded = dances.decode(input, dances.Setup { hive, tilt: options.tilt })
   output = match options.format {
-    :table => report.render(decoded, options.calibration)
+    :table => report.render(decoded, options.calibration, options.declination)
     :csv => export.dances_csv(decoded, hive, options.calibration)
     :geojson => export.geojson(decoded, hive, options.calibration)
     :runs => export.runs_csv(decoded)

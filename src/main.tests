@@ -818,3 +818,107 @@ test "README.md's commands for a map and its exports print what it says" with sc
       .starts_with(readme_between("every run, in order of line:", "The bearing is"))
   })
 }
+
+test "an east declination is taken off the bearings of dances and of rejected runs" with scenarios {
+  input = """
+    {header}blue-12,2026-06-13T12:00:00Z,-34,1.2
+    blue-12,2026-06-13T12:00:01Z,-26,1.3
+    blue-12,2026-06-13T12:00:02Z,150,1.1
+    blue-12,2026-06-13T12:00:03Z,-30,1.4
+    blue-12,2026-06-13T12:00:04Z,60,0.9
+    """
+
+  stdout = """
+    Dances
+    dance    bearing  spread  duration  distance  runs  lines
+    blue-12  138° SE      3°    1.30 s     800 m     3  2 3 5
+
+    Rejected runs
+    line  dance    reason
+       4  blue-12  reversed: points 318° NW, opposite to its dance
+       6  blue-12  outlier: points 228° SW, off its dance's line
+
+    5 runs in 1 dance: 3 accepted, 2 rejected
+    Bearings are from magnetic north.
+
+    """
+
+  options = "{greenwich} --declination 12 --calibration 0.4=100,1.3=800,2.2=1700"
+  with_tool(() => {
+    expect run_command(options, input) == CommandResult { stdout }
+  })
+}
+
+test "a west declination is added, and the tilt means what it did" with scenarios {
+  input = """
+    {header}red-7,2026-07-04T10:15:00-04:00,42.2,2.0
+    red-7,2026-07-04T10:15:04-04:00,50.2,2.2
+    red-7,2026-07-04T10:15:08-04:00,46.2,2.1
+    white-3,2026-07-04T10:20:00-04:00,-20,0.6
+    white-3,2026-07-04T10:20:03-04:00,160,0.6
+    """
+
+  stdout = """
+    Dances
+    dance    bearing  spread  duration  distance  runs  lines
+    red-7    174° S       3°    2.10 s         -     3  2 3 4
+    white-3  -             -         -         -     0  -
+
+    Notes
+    dance    note
+    white-3  no bearing: fewer than 3 runs were accepted
+
+    Rejected runs
+    line  dance    reason
+       5  white-3  undecided: points 109° ESE, and no direction leads
+       6  white-3  undecided: points 289° WNW, and no direction leads
+
+    5 runs in 2 dances: 3 accepted, 2 rejected
+    Bearings are from magnetic north.
+
+    """
+
+  options = "--latitude 44.9 --longitude -68.67 --tilt 2.5 --declination -15.3"
+  with_tool(() => {
+    expect run_command(options, input) == CommandResult { stdout }
+  })
+}
+
+test "a declination of 0 still says that the bearings are magnetic" with scenarios {
+  input = """
+    {header}a,2026-06-13T12:00:00Z,0,1
+    a,2026-06-13T12:00:01Z,0,1
+    a,2026-06-13T12:00:02Z,0,1
+    """
+
+  stdout = """
+    Dances
+    dance  bearing  spread  duration  distance  runs  lines
+    a      180° S       0°    1.00 s         -     3  2 3 4
+
+    3 runs in 1 dance: 3 accepted, 0 rejected
+    Bearings are from magnetic north.
+
+    """
+
+  options = "{greenwich} --declination 0"
+  with_tool(() => {
+    expect run_command(options, input) == CommandResult { stdout }
+  })
+}
+
+test "a declination can be at either limit" with scenarios {
+  declination = each("180", "-180", "+180.0", "1.8e2")
+  with_tool(() => {
+    output = run_command("runs.csv {greenwich} --declination {declination}").stdout
+    expect output.contains("a      30° NNE ")
+  })
+}
+
+test "a declination that isn't a number from -180 to 180 is refused" with scenarios {
+  value = each(" 180.5", " 3E", " -180.001", " NaN", " inf", " -inf", " 2,7", " 3°", "=", "")
+  with_tool(() => {
+    result = run_command("{greenwich} --declination{value}", input: "{header}a,{noon},0,1\n")
+    expect result.exit_code == 2 and result.stdout == "" and result.stderr.contains("--declination")
+  })
+}

@@ -2,7 +2,7 @@
 // name from breaking a row or controlling the terminal.
 import unicode
 import ./calibration { Calibration, Distance }
-import ./compass { Bearing }
+import ./compass { Bearing, Declination }
 import ./dances { Dance, Decoded, Reason, Rejection, RunFigures }
 
 const blank = "-"
@@ -12,17 +12,20 @@ const rough_distance = "rough distance: the duration is outside the calibration"
 const no_distance = "no distance: the duration is too far outside the calibration"
 const narrow_lead = "narrow lead: the opposite direction has only one run fewer"
 const long_pause = "long pause: these runs may be from more than one dance"
+const magnetic_notice = "Bearings are from magnetic north.\n"
 
 fn bearing_text(bearing: Bearing) -> Text { "{bearing}° {compass.nearest_point(bearing).label}" }
 
-fn run_bearing(run: RunFigures) -> Text { bearing_text(compass.bearing_of(run.direction)) }
+fn run_bearing(run: RunFigures, declination: Declination?) -> Text {
+  bearing_text(compass.bearing_of(run.direction, declination))
+}
 
-fn reason_text(reason: Reason) -> Text {
+fn reason_text(reason: Reason, declination: Declination?) -> Text {
   match reason {
     :unreadable(problem) => "unreadable: {problem.message}"
-    :reversed(run) => "reversed: points {run_bearing(run)}, opposite to its dance"
-    :outlier(run) => "outlier: points {run_bearing(run)}, off its dance's line"
-    :undecided(run) => "undecided: points {run_bearing(run)}, and no direction leads"
+    :reversed(run) => "reversed: points {run_bearing(run, declination)}, opposite to its dance"
+    :outlier(run) => "outlier: points {run_bearing(run, declination)}, off its dance's line"
+    :undecided(run) => "undecided: points {run_bearing(run, declination)}, and no direction leads"
   }
 }
 
@@ -47,11 +50,11 @@ pub fn distance_of(dance: Dance, calibration: Calibration?) -> Distance? {
   (try calibration).distance(try dance.mean_duration())
 }
 
-fn dance_row(dance: Dance, calibration: Calibration?) -> List<Text> {
+fn dance_row(dance: Dance, calibration: Calibration?, declination: Declination?) -> List<Text> {
   // A distance from outside the calibration is marked in the dance's row.
   claim if distance_of(dance, calibration) is some(:extrapolated(_)) { result[4].starts_with("~") }
 
-  course = dance.course()
+  course = dance.course(declination)
   [
     dance.name,
     course.map(found => bearing_text(found.bearing)) else blank,
@@ -111,8 +114,8 @@ fn note_rows(dance: Dance, calibration: Calibration?) -> List<List<Text>> {
   notes(dance, calibration).map(note => [dance.name, note])
 }
 
-fn rejection_row(rejection: Rejection) -> List<Text> {
-  ["{rejection.line}", or_blank(rejection.dance), reason_text(rejection.reason)]
+fn rejection_row(rejection: Rejection, declination: Declination?) -> List<Text> {
+  ["{rejection.line}", or_blank(rejection.dance), reason_text(rejection.reason, declination)]
 }
 
 // A section with no rows is left out.
@@ -135,12 +138,12 @@ fn summary(decoded: Decoded) -> Text {
   "{runs} in {groups}: {accepted.with_commas()} accepted, {rejected.with_commas()} rejected\n"
 }
 
-pub fn render(decoded: Decoded, calibration: Calibration?) -> Text {
+pub fn render(decoded: Decoded, calibration: Calibration?, declination: Declination?) -> Text {
   dance_section = section(
     "Dances",
     ["dance", "bearing", "spread", "duration", "distance", "runs", "lines"],
     [:left, :left, :right, :right, :right, :right],
-    decoded.dances.map(dance => dance_row(dance, calibration)),
+    decoded.dances.map(dance => dance_row(dance, calibration, declination)),
   )
 
   note_section = section(
@@ -154,8 +157,9 @@ pub fn render(decoded: Decoded, calibration: Calibration?) -> Text {
     "Rejected runs",
     ["line", "dance", "reason"],
     [:right],
-    decoded.rejected.map(rejection_row),
+    decoded.rejected.map(rejection => rejection_row(rejection, declination)),
   )
 
-  dance_section + note_section + rejected_section + summary(decoded)
+  notice = if declination is none { "" } else { magnetic_notice }
+  dance_section + note_section + rejected_section + summary(decoded) + notice
 }

@@ -11,7 +11,7 @@ const header = "dance,time,angle,duration\n"
 const greenwich = Setup { hive: sun.Location { latitude: 51.5, longitude: 0.0 }, tilt: 0.0 }
 
 fn report_on(text: Str, setup: Setup) -> Text {
-  render(dances.decode(runs.parse(text), setup), Calibration.read("0=0,1=1000"))
+  render(dances.decode(runs.parse(text), setup), Calibration.read("0=0,1=1000"), none)
 }
 
 fn report_on_rows(rows: [Text], setup: Setup) -> Text { report_on(header + rows.join("\n"), setup) }

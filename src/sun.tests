@@ -21,18 +21,18 @@ test "matches Meeus's example 25.a" {
 }
 
 test "the midday sun is south in London and north in Sydney" {
-  expect compass.bearing_of(seen(51.5, 0.0, "2026-06-13T12:00:00Z").azimuth) == 180
-  expect compass.bearing_of(seen(-33.9, 150.0, "2026-06-13T12:00:00+10:00").azimuth) == 0
+  expect compass.bearing_of(seen(51.5, 0.0, "2026-06-13T12:00:00Z").azimuth, none) == 180
+  expect compass.bearing_of(seen(-33.9, 150.0, "2026-06-13T12:00:00+10:00").azimuth, none) == 0
 }
 
 test "on the equator at an equinox, the sun rises in the east and sets in the west" {
-  expect compass.bearing_of(seen(0.0, 0.0, "2026-03-20T06:07:00Z").azimuth) == 90
-  expect compass.bearing_of(seen(0.0, 0.0, "2026-03-20T18:07:00Z").azimuth) == 270
+  expect compass.bearing_of(seen(0.0, 0.0, "2026-03-20T06:07:00Z").azimuth, none) == 90
+  expect compass.bearing_of(seen(0.0, 0.0, "2026-03-20T18:07:00Z").azimuth, none) == 270
 }
 
 test "the midnight sun is up, and to the north" {
   sun = seen(78.2, 15.0, "2026-06-13T00:00:00+01:00")
-  expect compass.bearing_of(sun.azimuth) == 0 and sun.elevation > 11.0
+  expect compass.bearing_of(sun.azimuth, none) == 0 and sun.elevation > 11.0
 }
 
 test "the sun sets below -0.833°, and is nearly overhead above 85°" {

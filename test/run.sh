@@ -53,3 +53,5 @@ done
 
 expect_exit 0 "$PROGRAM" --help
 expect_text out usage
+expect_text out '--declination DEGREES'
+expect_text out 'east positive, west negative'
