@@ -39,6 +39,11 @@ pub fn bearing_of(direction: Direction, declination: Declination?) -> Bearing {
   whole.floor_mod(360)
 }
 
+// Returns where a bearing leads, in degrees clockwise from true north.
+pub fn true_degrees(bearing: Bearing, declination: Declination?) -> F64 {
+  (F64(bearing) + (declination else 0.0)).floor_mod(360.0)
+}
+
 // How far a point is from a bearing, by the shorter way around.
 spec fn half_degrees_between(bearing: Int, point: Point) -> Int {
   apart = (2 * bearing - point.half_degrees).abs()

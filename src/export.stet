@@ -3,7 +3,7 @@
 import json
 import time
 import ./calibration { Calibration, Distance }
-import ./compass
+import ./compass { Declination }
 import ./dances { Course, Dance, Decoded, Reason, Rejection, RunFigures }
 import ./goal { Goal }
 import ./report
@@ -19,6 +19,11 @@ fn csv_cell(text: Str) -> Text {
 fn csv_line(cells: [Text]) -> Text { cells.map(cell => csv_cell(cell)).join(",") + "\n" }
 
 fn time_text(moment: Moment) -> Text { time.Timestamp.of(moment).format_fixed(0) }
+
+// A magnetic bearing goes by another name, so that nobody takes it for a true one.
+fn bearing_name(declination: Declination?) -> Str {
+  if declination is none { "bearing" } else { "magnetic_bearing" }
+}
 
 table reason_name(reason: Reason) -> Str {
   :unreadable(_) => "unreadable"
@@ -85,28 +90,28 @@ fn run_rows(decoded: Decoded) -> List<RunRow> {
   rows
 }
 
-fn figure_cells(run: RunFigures) -> List<Text> {
-  bearing = compass.bearing_of(run.direction, none)
+fn figure_cells(run: RunFigures, declination: Declination?) -> List<Text> {
+  bearing = compass.bearing_of(run.direction, declination)
   point = compass.nearest_point(bearing)
   [time_text(run.filmed), "{bearing}", point.label, run.duration.to_fixed(2)]
 }
 
-fn RunRow.cells(self) -> List<Text> {
+fn RunRow.cells(self, declination: Declination?) -> List<Text> {
   details: List<Text> = match @verdict {
-    :accepted(run) => figure_cells(run) + ["accepted", ""]
+    :accepted(run) => figure_cells(run, declination) + ["accepted", ""]
     :rejected(reason) => match reason {
       :unreadable(problem) => ["", "", "", "", reason_name(reason), problem.message]
       :reversed(run) | :outlier(run) | :undecided(run) =>
-        figure_cells(run) + [reason_name(reason), ""]
+        figure_cells(run, declination) + [reason_name(reason), ""]
     }
   }
 
   ["{@line}", @dance] + details
 }
 
-pub fn runs_csv(decoded: Decoded) -> Text {
-  var text = "line,dance,time,bearing,point,duration,verdict,problem\n"
-  for row in run_rows(decoded) { text.add(csv_line(row.cells())) }
+pub fn runs_csv(decoded: Decoded, declination: Declination?) -> Text {
+  var text = "line,dance,time,{bearing_name(declination)},point,duration,verdict,problem\n"
+  for row in run_rows(decoded) { text.add(csv_line(row.cells(declination))) }
   text
 }
 
@@ -128,6 +133,7 @@ fn dance_row(
   take rejected: List<Rejection>,
   hive: Location,
   calibration: Calibration?,
+  declination: Declination?,
 ) -> DanceRow {
   claim result.start == dance.start
   claim identical(result.distance, report.distance_of(dance, calibration))
@@ -138,7 +144,7 @@ fn dance_row(
       and result.distance?.meters() is some(meters)
       and meters < 100_000.5)
 
-  course = dance.course(none)
+  course = dance.course(declination)
   distance = report.distance_of(dance, calibration)
   DanceRow {
     name: dance.name,
@@ -147,7 +153,7 @@ fn dance_row(
     duration: dance.mean_duration(),
     distance,
     goal: match (course, distance) {
-      (some(Course { bearing, .. }), some(length)) => goal.find(hive, bearing, length)
+      (some(Course { bearing, .. }), some(length)) => goal.find(hive, bearing, declination, length)
       else => none
     },
     lines: dance.accepted.map(run => run.line),
@@ -156,7 +162,12 @@ fn dance_row(
   }
 }
 
-fn dance_rows(decoded: Decoded, hive: Location, calibration: Calibration?) -> List<DanceRow> {
+fn dance_rows(
+  decoded: Decoded,
+  hive: Location,
+  calibration: Calibration?,
+  declination: Declination?,
+) -> List<DanceRow> {
   // Each dance has a row, in the table's order, with its own accepted and rejected runs.
   claim result.size >= decoded.dances.size and every i in 0..decoded.dances.size {
     result[i].name == decoded.dances[i].name
@@ -176,7 +187,7 @@ fn dance_rows(decoded: Decoded, hive: Location, calibration: Calibration?) -> Li
 
   by_dance = decoded.rejected.group_by(run => run.dance)
   var rows = decoded.dances.map(dance => {
-    dance_row(dance, by_dance.get(dance.name) else [], hive, calibration)
+    dance_row(dance, by_dance.get(dance.name) else [], hive, calibration, declination)
   })
 
   if by_dance.get("") is some(rejected) { rows.push(DanceRow { rejected }) }
@@ -198,6 +209,10 @@ type Column =
   | lines
   | rejected
   | notes
+
+fn Column.title(self, declination: Declination?) -> Str {
+  if self == :bearing { bearing_name(declination) } else { @name }
+}
 
 type Value =
   | text(Text)
@@ -245,9 +260,14 @@ fn csv_text(value: Value?) -> Text {
   }
 }
 
-pub fn dances_csv(decoded: Decoded, hive: Location, calibration: Calibration?) -> Text {
-  var text = csv_line(Column.all.map(column => "{column.name}"))
-  for row in dance_rows(decoded, hive, calibration) {
+pub fn dances_csv(
+  decoded: Decoded,
+  hive: Location,
+  calibration: Calibration?,
+  declination: Declination?,
+) -> Text {
+  var text = csv_line(Column.all.map(column => "{column.title(declination)}"))
+  for row in dance_rows(decoded, hive, calibration, declination) {
     text.add(csv_line(Column.all.map(column => csv_text(row.value(column)))))
   }
 
@@ -272,11 +292,11 @@ fn geometry(place: Goal?) -> Text {
     .finish()
 }
 
-fn DanceRow.feature(self) -> Text {
+fn DanceRow.feature(self, declination: Declination?) -> Text {
   var properties = json.object()
   for column in Column.all {
     if column is :latitude | :longitude { continue }
-    properties = properties.raw(column.name, json_text(@value(column)))
+    properties = properties.raw(column.title(declination), json_text(@value(column)))
   }
 
   json.object()
@@ -286,11 +306,16 @@ fn DanceRow.feature(self) -> Text {
     .finish()
 }
 
-pub fn geojson(decoded: Decoded, hive: Location, calibration: Calibration?) -> Text {
+pub fn geojson(
+  decoded: Decoded,
+  hive: Location,
+  calibration: Calibration?,
+  declination: Declination?,
+) -> Text {
   var text = `{"type":"FeatureCollection","features":[`
-  for index, row in dance_rows(decoded, hive, calibration) {
+  for index, row in dance_rows(decoded, hive, calibration, declination) {
     text.add(if index == 0 { "\n" } else { ",\n" })
-    text.add(row.feature())
+    text.add(row.feature(declination))
   }
 
   text + "\n]\}\n"

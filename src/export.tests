@@ -17,12 +17,21 @@ fn decode(rows: Str) -> Decoded { dances.decode(runs.parse(header + rows), green
 fn records(text: Str) -> List<List<Text>> { copy csv.rows(text, ',')[1..] }
 
 test "a file with no runs gives just the header, or a collection's first and last lines" {
-  expect runs_csv(decode("")) == "line,dance,time,bearing,point,duration,verdict,problem\n"
-  expect dances_csv(decode(""), greenwich.hive, none)
+  expect runs_csv(decode(""), none) == "line,dance,time,bearing,point,duration,verdict,problem\n"
+  expect dances_csv(decode(""), greenwich.hive, none, none)
     == "dance,start,bearing,point,spread,duration,distance,rough,latitude,longitude,runs,lines,"
       + "rejected,notes\n"
-  expect geojson(decode(""), greenwich.hive, none).lines()
+  expect geojson(decode(""), greenwich.hive, none, none).lines()
     == [`{"type":"FeatureCollection","features":[`, `]}`]
+}
+
+test "a declination renames the bearing even if it's 0, or there are no runs" {
+  expect runs_csv(decode(""), 0.0)
+    == "line,dance,time,magnetic_bearing,point,duration,verdict,problem\n"
+  expect dances_csv(decode(""), greenwich.hive, none, 0.0)
+    .starts_with("dance,start,magnetic_bearing,point,")
+  expect geojson(decode("x"), greenwich.hive, none, 0.0)
+    .contains(`"start":null,"magnetic_bearing":null,"point":null,`)
 }
 
 test "a cell is quoted only for a comma, a quote or a line break" {
@@ -41,12 +50,14 @@ test "a time is in UTC, and its fraction is dropped and never rounded" {
   )
 
   decoded = decode("a,{written},0,1")
-  expect records(runs_csv(decoded))[0][2] == printed
-  expect records(dances_csv(decoded, greenwich.hive, none))[0][1] == printed
+  expect records(runs_csv(decoded, none))[0][2] == printed
+  expect records(dances_csv(decoded, greenwich.hive, none, none))[0][1] == printed
 }
 
 test "a dance's notes are joined in the table's order" {
-  expect records(dances_csv(decode("a,{noon},0,1\na,{noon},0,4"), greenwich.hive, none))[0][13]
+  expect records(
+    dances_csv(decode("a,{noon},0,1\na,{noon},0,4"), greenwich.hive, none, none)
+  )[0][13]
     == "no bearing: fewer than 3 runs were accepted; "
       + "uneven durations: line 3 is over three times the median"
 }
@@ -54,12 +65,13 @@ test "a dance's notes are joined in the table's order" {
 fn expect_name_back(name: Str) {
   row = "\"{name.replace("\"", "\"\"")}\",{noon},0"
   decoded = decode("{row},1\n{row},NaN")
-  expect records(runs_csv(decoded)).map(cells => (cells.size, cells[1]))
+  expect records(runs_csv(decoded, none)).map(cells => (cells.size, cells[1]))
     == [(8, "{name}"), (8, "{name}")]
-  expect records(dances_csv(decoded, greenwich.hive, none)).map(cells => (cells.size, cells[0]))
+  expect records(dances_csv(decoded, greenwich.hive, none, none))
+      .map(cells => (cells.size, cells[0]))
     == [(14, "{name}")]
 
-  map = geojson(decoded, greenwich.hive, none)
+  map = geojson(decoded, greenwich.hive, none, none)
   expect map.lines().size == 3
   expect json.parse(map).at("features").item(0).at("properties").at("dance").text() == name
 }
@@ -107,9 +119,9 @@ fn Outputs.new(samples: [Sample], filming: Filming, scale: Scale) -> Outputs {
   (hive, calibration) = (filming.setup.hive, Calibration.read(scale.points))
   Outputs {
     table: report.render(decoded, calibration, none),
-    dances: records(dances_csv(decoded, hive, calibration)),
-    geojson: geojson(decoded, hive, calibration),
-    runs: records(runs_csv(decoded)),
+    dances: records(dances_csv(decoded, hive, calibration, none)),
+    geojson: geojson(decoded, hive, calibration, none),
+    runs: records(runs_csv(decoded, none)),
   }
 }
 
@@ -210,8 +222,8 @@ test "a goal comes from its row's printed bearing and distance" (
     if cells[2].to_int() is some(bearing)
         and cells[6].to_float() is some(meters)
         and meters <= 1e5 {
-      expected =
-        goal.find(filming.setup.hive, bearing, :calibrated(meters)) else panic("it's within 100 km")
+      expected = goal.find(filming.setup.hive, bearing, none, :calibrated(meters))
+        else panic("it's within 100 km")
       expect (cells[8], cells[9]) == ("{expected.latitude}", "{expected.longitude}")
     } else {
       expect cells[8] == "" and cells[9] == ""

@@ -1,6 +1,6 @@
 // Finds where a dance leads, on a round Earth.
 import ./calibration { Distance }
-import ./compass { Bearing }
+import ./compass { Bearing, Declination }
 import ./sun { Location }
 
 const earth_radius = 6_371_000.0  // Meters, as is the next.
@@ -25,8 +25,8 @@ fn wrapped(longitude: Degrees) -> Longitude {
 
 // Follows a great circle. The cosine of 90° in radians is just above 0, which puts a hive at a pole
 // just short of it. With extra/space's exact quarter turns, it would lose its longitude.
-fn destination(hive: Location, bearing: Bearing, meters: F64) -> Goal {
-  (latitude, heading) = (hive.latitude.to_radians(), F64(bearing).to_radians())
+fn destination(hive: Location, true_degrees: F64, meters: F64) -> Goal {
+  (latitude, heading) = (hive.latitude.to_radians(), true_degrees.to_radians())
   arc = meters / earth_radius
 
   // These give the goal on a sphere of radius 1, by the directions at the hive.
@@ -44,13 +44,20 @@ fn destination(hive: Location, bearing: Bearing, meters: F64) -> Goal {
   }
 }
 
-// It goes by the distance as it's printed, in whole meters, so that a reader can check the goal.
-pub fn find(hive: Location, bearing: Bearing, distance: Distance) -> Goal? {
+// It goes by the bearing and the distance as they're printed, in whole degrees and meters, so that
+// a reader can check the goal, and one who follows a compass arrives there.
+pub fn find(
+  hive: Location,
+  bearing: Bearing,
+  declination: Declination?,
+  distance: Distance,
+) -> Goal? {
   claim (result is not none) == match distance {
     :calibrated(meters) | :extrapolated(meters) => meters < 100_000.5
     :unknown => false
   }
 
   printed = (try distance.meters()).round()
-  if printed <= longest_flight { destination(hive, bearing, printed) } else { none }
+  degrees = compass.true_degrees(bearing, declination)
+  if printed <= longest_flight { destination(hive, degrees, printed) } else { none }
 }

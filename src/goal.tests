@@ -1,8 +1,14 @@
 import vectors { Vec3, vec3 }
 import extra/space
 
-fn printed(latitude: F64, longitude: F64, bearing: Bearing, meters: F64) -> Text? {
-  goal = try find(Location { latitude, longitude }, bearing, :calibrated(meters))
+fn printed(
+  latitude: F64,
+  longitude: F64,
+  bearing: Bearing,
+  meters: F64,
+  declination: Declination? = none,
+) -> Text? {
+  goal = try find(Location { latitude, longitude }, bearing, declination, :calibrated(meters))
   "{goal.latitude} {goal.longitude}"
 }
 
@@ -12,6 +18,13 @@ test "a bearing is clockwise from north" {
   expect printed(0.0, 10.0, 90, 1000.0) == "0.00000 10.00899"
   expect printed(0.0, 10.0, 180, 1000.0) == "-0.00899 10.00000"
   expect printed(0.0, 10.0, 270, 1000.0) == "0.00000 9.99101"
+}
+
+test "a magnetic bearing is clockwise from where the needle points" {
+  expect printed(0.0, 10.0, 0, 1000.0, 90.0) == "0.00000 10.00899"
+  expect printed(0.0, 10.0, 0, 1000.0, -90.0) == "0.00000 9.99101"
+  expect printed(0.0, 10.0, 345, 1000.0, 15.0) == "0.00899 10.00000"
+  expect printed(0.0, 10.0, 0, 1000.0, 0.4) == "0.00899 10.00006"
 }
 
 test "a goal is at the printed distance, up to 100 km" {
@@ -60,13 +73,21 @@ fn carried(point: Vec3<F64>, latitude: F64, longitude: F64) -> Vec3<F64> {
 
 type Meters = Int where 0 <= it <= 100_000
 
-// The model flies north from 0° N 0° E, turns that flight to the bearing, and moves it to the hive.
-fn meters_from_model(hive: Location, bearing: Bearing, meters: Meters) -> F64 {
+// The model flies north from 0° N 0° E, turns that flight to the needle and on to the bearing, and
+// moves it to the hive.
+fn meters_from_model(
+  hive: Location,
+  bearing: Bearing,
+  declination: Declination?,
+  meters: Meters,
+) -> F64 {
   origin = vec3(6_371_000.0, 0.0, 0.0)
   northward = carried(origin, (F64(meters) / 6_371_000.0).to_degrees(), 0.0)
-  expected = carried(turned(northward, origin, -F64(bearing)), hive.latitude, hive.longitude)
+  along_needle = turned(northward, origin, -(declination else 0.0))
+  expected = carried(turned(along_needle, origin, -F64(bearing)), hive.latitude, hive.longitude)
 
-  goal = find(hive, bearing, :extrapolated(F64(meters))) else panic("it's within 100 km")
+  goal =
+    find(hive, bearing, declination, :extrapolated(F64(meters))) else panic("it's within 100 km")
   latitude = "{goal.latitude}".to_float() else panic("a latitude is a number")
   longitude = "{goal.longitude}".to_float() else panic("a longitude is a number")
   (carried(origin, latitude, longitude) - expected).length()
@@ -75,9 +96,11 @@ fn meters_from_model(hive: Location, bearing: Bearing, meters: Meters) -> F64 {
 test "a goal is within a meter of a model's, anywhere on Earth" (
   hive: Location,
   bearing: Bearing,
+  declination: Declination,
   meters: Meters,
 ) {
-  expect meters_from_model(hive, bearing, meters) < 0.79
+  expect meters_from_model(hive, bearing, none, meters) < 0.79
+  expect meters_from_model(hive, bearing, declination, meters) < 0.79
 }
 
 test "a goal is within a meter of a model's, on every bearing near a pole or the date line" {
@@ -85,7 +108,8 @@ test "a goal is within a meter of a model's, on every bearing near a pole or the
   hive = Location { latitude, longitude: each(-180.0, 179.999995) }
   for bearing in 0..360 {
     for meters in [0, 1, 2, 1000, 100_000] {
-      expect meters_from_model(hive, bearing, meters) < 0.79
+      expect meters_from_model(hive, bearing, none, meters) < 0.79
+      expect meters_from_model(hive, bearing, -15.3, meters) < 0.79
     }
   }
 }

@@ -75,9 +75,9 @@ fn main() -> u8 {
   decoded = dances.decode(input, dances.Setup { hive, tilt: options.tilt })
   output = match options.format {
     :table => report.render(decoded, options.calibration, options.declination)
-    :csv => export.dances_csv(decoded, hive, options.calibration)
-    :geojson => export.geojson(decoded, hive, options.calibration)
-    :runs => export.runs_csv(decoded)
+    :csv => export.dances_csv(decoded, hive, options.calibration, options.declination)
+    :geojson => export.geojson(decoded, hive, options.calibration, options.declination)
+    :runs => export.runs_csv(decoded, options.declination)
   }
 
   io.with_stdout(add => add(output)) catch e {

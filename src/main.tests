@@ -922,3 +922,83 @@ test "a declination that isn't a number from -180 to 180 is refused" with scenar
     expect result.exit_code == 2 and result.stdout == "" and result.stderr.contains("--declination")
   })
 }
+
+test "csv has a magnetic_bearing, with the declination taken off before rounding" with scenarios {
+  input = """
+    {header}a,2026-06-13T12:00:00Z,-29.55,1.0
+    a,2026-06-13T12:00:00Z,-29.55,1.1
+    a,2026-06-13T12:00:00Z,-29.55,1.2
+    """
+
+  stdout = """
+    dance,start,magnetic_bearing,point,spread,duration,distance,rough,latitude,longitude,runs,lines,rejected,notes
+    a,2026-06-13T12:00:00Z,148,SSE,0,1.10,,,,,3,2 3 4,,
+
+    """
+
+  options = "{greenwich} --declination 2.7 --format csv"
+  with_tool(() => {
+    expect run_command(options, input) == CommandResult { stdout }
+  })
+}
+
+test "runs has a magnetic_bearing for every readable run" with scenarios {
+  input = """
+    {header}a,2026-06-13T12:00:00Z,-29.55,1.0
+    a,2026-06-13T12:00:01Z,-20.3,1.1
+    a,2026-06-13T12:00:02Z,155,0.8
+    a,2026-06-13T12:00:03Z,?,1.2
+    b,2026-06-13T12:00:04Z,90,2.0
+    """
+
+  stdout = """
+    line,dance,time,magnetic_bearing,point,duration,verdict,problem
+    2,a,2026-06-13T12:00:00Z,148,SSE,1.00,accepted,
+    3,a,2026-06-13T12:00:01Z,157,SSE,1.10,accepted,
+    4,a,2026-06-13T12:00:02Z,332,NNW,0.80,reversed,
+    5,a,,,,,unreadable,the angle isn't a number from -360 to 360
+    6,b,2026-06-13T12:00:04Z,267,W,2.00,accepted,
+
+    """
+
+  options = "{greenwich} --declination 2.7 --format runs"
+  with_tool(() => {
+    expect run_command(options, input)
+      == CommandResult { exit_code: 1, stdout, stderr: "waggle: 1 run couldn't be read\n" }
+  })
+}
+
+test "geojson has a magnetic_bearing" with scenarios {
+  input = """
+    {header}near,2026-06-13T12:00:00Z,-95,0.3
+    near,2026-06-13T12:00:01Z,-85,0.3
+    near,2026-06-13T12:00:02Z,-90,0.3
+    """
+
+  stdout = `
+    {"type":"FeatureCollection","features":[
+    {"type":"Feature","geometry":null,"properties":{"dance":"near","start":"2026-06-13T12:00:00Z","magnetic_bearing":112,"point":"ESE","spread":4,"duration":0.30,"distance":null,"rough":null,"runs":3,"lines":[2,3,4],"rejected":[],"notes":["no distance: the duration is too far outside the calibration"]}}
+    ]}
+
+    `
+
+  options = "{greenwich} --declination -22 --calibration 1=500,2=1500 --format geojson"
+  with_tool(() => {
+    expect run_command(options, input) == CommandResult { stdout }
+  })
+}
+
+// The true bearing is 150.4°, which is printed as 150. By compass, 148° leads along 150.7°.
+test "a goal is where the printed magnetic bearing leads" with scenarios {
+  (declination, figures) = each(
+    ("0", "150,SSE,0,1.00,1000,false,51.49221,0.00722"),
+    ("-22", "172,S,0,1.00,1000,false,51.49221,0.00722"),
+    ("2.7", "148,SSE,0,1.00,1000,false,51.49216,0.00707"),
+  )
+
+  options = "{greenwich} --calibration 0=0,2=2000 --declination {declination} --format csv"
+  with_tool(() => {
+    output = run_command(options, input: header + "a,{noon},-29.55,1\n".repeat(3)).stdout
+    expect output.lines()[1] == "a,{noon},{figures},3,2 3 4,,"
+  })
+}
