@@ -2,6 +2,7 @@
 import csv
 import json
 import unicode
+import ./compass { Bearing }
 import ./dances { Setup }
 import ./runs
 import ./samples { Filming, Sample, rows_under }
@@ -112,16 +113,21 @@ table Scale | points: Str {
 // What each format prints for one file. `dances` and `runs` are the rows of csv and of runs.
 data Outputs { table: Text, dances: List<List<Text>>, geojson: Text, runs: List<List<Text>> }
 
-fn Outputs.new(samples: [Sample], filming: Filming, scale: Scale) -> Outputs {
+fn Outputs.new(
+  samples: [Sample],
+  filming: Filming,
+  scale: Scale,
+  declination: Declination? = none,
+) -> Outputs {
   // A row of one cell is a run with no dance.
   rows = samples.map(sample => if sample.delay % 7 == 6 { "x" } else { sample.row(filming) })
   decoded = dances.decode(runs.parse(header + rows.join("\n")), filming.setup)
   (hive, calibration) = (filming.setup.hive, Calibration.read(scale.points))
   Outputs {
-    table: report.render(decoded, calibration, none),
-    dances: records(dances_csv(decoded, hive, calibration, none)),
-    geojson: geojson(decoded, hive, calibration, none),
-    runs: records(runs_csv(decoded, none)),
+    table: report.render(decoded, calibration, declination),
+    dances: records(dances_csv(decoded, hive, calibration, declination)),
+    geojson: geojson(decoded, hive, calibration, declination),
+    runs: records(runs_csv(decoded, declination)),
   }
 }
 
@@ -134,8 +140,9 @@ test "csv has the table's dances, figures and notes" (
   samples: List<Sample>,
   filming: Filming,
   scale: Scale,
+  declination: Declination?,
 ) {
-  outputs = Outputs(samples, filming, scale)
+  outputs = Outputs(samples, filming, scale, declination)
   var figures = List<List<Text>>(), notes = List<List<Text>>()
   for cells in outputs.dances {
     [name, _, bearing, point, spread, duration, distance, rough, _, _, count, lines, _, noted] =
@@ -217,12 +224,13 @@ test "a goal comes from its row's printed bearing and distance" (
   samples: List<Sample>,
   filming: Filming,
   scale: Scale,
+  declination: Declination?,
 ) {
-  for cells in Outputs(samples, filming, scale).dances {
+  for cells in Outputs(samples, filming, scale, declination).dances {
     if cells[2].to_int() is some(bearing)
         and cells[6].to_float() is some(meters)
         and meters <= 1e5 {
-      expected = goal.find(filming.setup.hive, bearing, none, :calibrated(meters))
+      expected = goal.find(filming.setup.hive, bearing, declination, :calibrated(meters))
         else panic("it's within 100 km")
       expect (cells[8], cells[9]) == ("{expected.latitude}", "{expected.longitude}")
     } else {
@@ -246,8 +254,9 @@ test "geojson has a feature for each row of csv, with the same values" (
   samples: List<Sample>,
   filming: Filming,
   scale: Scale,
+  declination: Declination?,
 ) {
-  outputs = Outputs(samples, filming, scale)
+  outputs = Outputs(samples, filming, scale, declination)
   collection = json.parse(outputs.geojson)
   var rows = List<List<Text>>()
   for feature in collection.at("features").items() {
@@ -269,4 +278,63 @@ test "geojson has a feature for each row of csv, with the same values" (
 
   expect rows == outputs.dances
   expect outputs.geojson.lines().size == rows.size + 2
+}
+
+// Returns the rows with nothing in these columns.
+fn blanked(rows: [List<Text>], columns: [Int]) -> List<List<Text>> {
+  rows.map(cells => List.filled_by(cells.size, at => if columns.has(at) { "" } else { cells[at] }))
+}
+
+test "a declination changes only the bearings, their points and the goals" (
+  samples: List<Sample>,
+  filming: Filming,
+  scale: Scale,
+  declination: Declination,
+) {
+  plain = Outputs(samples, filming, scale)
+  magnetic = Outputs(samples, filming, scale, declination)
+  expect blanked(magnetic.dances, [2, 3, 8, 9]) == blanked(plain.dances, [2, 3, 8, 9])
+  expect blanked(magnetic.runs, [3, 4]) == blanked(plain.runs, [3, 4])
+  expect magnetic.table.lines().last_items(2)
+    == [plain.table.lines().last_items(1)[0], "Bearings are from magnetic north."]
+}
+
+// Whether one who sets this bearing on a compass walks the runs' mean way, to half a degree.
+fn leads_along(bearing: Str, point: Str, declination: Declination, true_bearings: [Int]) -> Bool {
+  setting = Bearing.of(bearing.to_int() else return false) else return false
+  var ahead = 0.0, aside = 0.0
+  for degrees in true_bearings {
+    turn = (F64(degrees) - (declination + F64(setting))).to_radians()
+    ahead += turn.cos()
+    aside += turn.sin()
+  }
+
+  aside.atan2(ahead).to_degrees().abs() < 0.500001 and point == compass.nearest_point(setting).label
+}
+
+test "with a declination, each bearing is the one to set on a compass" (
+  samples: List<Sample>,
+  filming: Filming,
+  declination: Declination,
+) {
+  outputs = Outputs(samples, filming, :absent, declination)
+  rejected = rows_under("Rejected runs", outputs.table)
+  for index, cells in outputs.runs {
+    [line, _, _, bearing, point, _, verdict, _] = cells[..] else panic("a row has 8 cells")
+    if verdict == "unreadable" { continue }
+    own = samples[index].bearing(filming.truth) else panic("the run was read")
+    expect leads_along(bearing, point, declination, [own])
+    expect verdict == "accepted"
+      or rejected.any(row => row[0] == line and row[2].contains(" points {bearing}° {point},"))
+  }
+
+  for cells in outputs.dances {
+    lines = cells[11].words().filter_map(word => word.to_int())
+    accepted = lines.filter_map(line => samples[line - 2].bearing(filming.truth))
+    expect if lines.size < 3 {
+      cells[2] == ""
+    } else {
+      leads_along(cells[2], cells[3], declination, accepted)
+    }
+  }
 }

@@ -20,7 +20,7 @@ test "$(grep -c 'reversed:' out)" = 200000
 test "$(grep -c 'outlier:' out)" = 100000
 
 export_as() {
-  "$PROGRAM" runs.csv --latitude 51.5 --longitude 0 --calibration 1=500,2=1500 --format "$1" > out
+  "$PROGRAM" runs.csv --latitude 51.5 --longitude 0 --calibration 1=500,2=1500 --format "$@" > out
 }
 
 export_as csv
@@ -36,3 +36,17 @@ test "$(grep -o ':outlier' out | wc -l)" -eq 100000
 export_as runs
 test "$(awk -F, 'NR > 1 && $1 == NR' out | wc -l)" -eq 1000000
 test "$(grep -c ',accepted,$' out)" = 700000
+
+export_as table --declination 12
+test "$(tail -n 1 out)" = "Bearings are from magnetic north."
+test "$(grep -c '198° SSW .* 1.50 s  *1000 m' out)" = 50001
+test "$(grep -c 'outlier: points 288° WNW' out)" = 100000
+
+export_as csv --declination 12
+test "$(grep -c ',198,SSW,.*,1.50,1000,false,51.49221,-0.00722,' out)" = 50001
+
+export_as geojson --declination 12
+test "$(grep -c '\[-0.00722,51.49221\].*"magnetic_bearing":198,' out)" = 50001
+
+export_as runs --declination 12
+test "$(grep -c ',288,WNW,1.50,outlier,$' out)" = 100000
