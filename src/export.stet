@@ -91,6 +91,9 @@ fn run_rows(decoded: Decoded) -> List<RunRow> {
 }
 
 fn figure_cells(run: RunFigures, declination: Declination?) -> List<Text> {
+  spec shown = compass.bearing_of(run.direction, declination)
+  claim result[1] == "{shown}" and result[2] == compass.nearest_point(shown).label
+
   bearing = compass.bearing_of(run.direction, declination)
   point = compass.nearest_point(bearing)
   [time_text(run.filmed), "{bearing}", point.label, run.duration.to_fixed(2)]
@@ -144,6 +147,12 @@ fn dance_row(
       and result.distance?.meters() is some(meters)
       and meters < 100_000.5)
 
+  // The bearing allows for the declination, and the goal comes from that same bearing.
+  claim identical(result.course, dance.course(declination))
+  claim if result.course is some(course) and result.distance is some(length) {
+    result.goal == goal.find(hive, course.bearing, declination, length)
+  }
+
   course = dance.course(declination)
   distance = report.distance_of(dance, calibration)
   DanceRow {
@@ -159,6 +168,23 @@ fn dance_row(
     lines: dance.accepted.map(run => run.line),
     rejected,
     notes: report.notes(dance, calibration),
+  }
+}
+
+// A declination changes nothing in a dance's row but the bearing and the goal's position.
+pub proof fn declination_only_turns(
+  dance: Dance,
+  rejected: List<Rejection>,
+  hive: Location,
+  calibration: Calibration?,
+  declination: Declination,
+) {
+  claim if dance_row(dance, rejected, hive, calibration, none) returns plain {
+    if dance_row(dance, rejected, hive, calibration, declination) returns magnetic {
+      identical(magnetic, DanceRow { ..plain, course: magnetic.course, goal: magnetic.goal })
+        and identical(magnetic.course?.spread, plain.course?.spread)
+        and (magnetic.goal is none) == (plain.goal is none)
+    }
   }
 }
 

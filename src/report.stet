@@ -54,6 +54,9 @@ fn dance_row(dance: Dance, calibration: Calibration?, declination: Declination?)
   // A distance from outside the calibration is marked in the dance's row.
   claim if distance_of(dance, calibration) is some(:extrapolated(_)) { result[4].starts_with("~") }
 
+  // Its bearing allows for the declination.
+  claim if dance.course(declination) is some(found) { result[1] == bearing_text(found.bearing) }
+
   course = dance.course(declination)
   [
     dance.name,
@@ -139,6 +142,9 @@ fn summary(decoded: Decoded) -> Text {
 }
 
 pub fn render(decoded: Decoded, calibration: Calibration?, declination: Declination?) -> Text {
+  // With any declination, even 0, the last line says that the bearings are magnetic.
+  claim if declination is not none { result.ends_with("Bearings are from magnetic north.\n") }
+
   dance_section = section(
     "Dances",
     ["dance", "bearing", "spread", "duration", "distance", "runs", "lines"],
