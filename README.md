@@ -30,9 +30,9 @@ prints
 
     11 runs in 3 dances: 9 accepted, 2 rejected
 
-Bearings are from true north. A run is known by its line in the file. `runs` and `lines` are a
-dance's accepted runs, `duration` is their mean, and `spread` is their root-mean-square angle from
-the bearing.
+Bearings are from true north, unless you give `--declination`. A run is known by its line in the
+file. `runs` and `lines` are a dance's accepted runs, `duration` is their mean, and `spread` is their
+root-mean-square angle from the bearing.
 
 The input is a CSV file, or standard input, with a header and these columns in any order:
 
@@ -50,12 +50,24 @@ among its cells is a new header, and the rows below it are read by its columns. 
 |-|-|
 | `--latitude`, `--longitude` | The hive's location in degrees. South and west are negative |
 | `--tilt` | The angle that the tracker would give to a run straight up the comb, which you can read off a plumb line. It's 0 by default |
+| `--declination` | The angle from true north to magnetic north at the hive, as a chart gives it, from -180 to 180. East is positive and west is negative. With it, bearings are from magnetic north |
 | `--calibration` | Two or more `SECONDS=METERS` points. Straight lines join them, so two points make a linear calibration. A distance beyond the points is marked `~`. Without this option there are no distances |
 | `--format` | `table`, which is the report above and the default, or one of the exports below: `csv`, `geojson` or `runs` |
 
 The exit code is 0 if every row could be read, 1 if the report was printed but lists unreadable rows,
 2 if the options or the whole file were refused, and 3 if the report couldn't be written. It's 141 if
 the reader of a pipe went away.
+
+## Using a hand compass
+
+If your chart gives a declination of 2.7° east, add `--declination 2.7`. For 15.3° west, add
+`--declination -15.3`. Each bearing, of a dance or of a run, is then the one to set on a compass that
+hasn't itself been adjusted for declination, and its compass point follows it. The declination is
+taken off before rounding, so a true bearing of 150.4°, with a declination of 2.7, is printed as 148°.
+
+Whenever the option is given, even as 0, the table ends with `Bearings are from magnetic north.`, and
+an export's `bearing` is called `magnetic_bearing`. No verdict, spread, duration, distance or note
+changes, and the input's angles, `--tilt` and `--calibration` mean what they did.
 
 ## Making a map
 
@@ -69,6 +81,10 @@ others are in the layer's table, but not on the map. `geojson` is refused withou
 A dance's goal is where you arrive by leaving the hive on its printed bearing, and following a great
 circle for its printed distance, on a sphere of radius 6,371,000 m. A dance has one if it has a
 bearing, and a printed distance of at most 100,000 m, rough or not.
+
+With `--declination`, you leave on the printed bearing as your compass shows it at the hive. Since
+that's rounded from a different north, a declination with decimals can move a goal to one side, by
+less than a degree as seen from the hive.
 
 **A goal is an estimate.** At 1 km, each degree is 17 m, so a spread of 7° is about 120 m to either
 side, whatever the five decimals suggest. The distance is only as good as your calibration. Read a
@@ -123,6 +139,7 @@ else's file to a file, since a name's control characters could act on your termi
    rejected as `reversed`, and the rest as `outlier`. If the two ends tie, or the accepted runs
    don't outnumber each of those two groups, every run is rejected as `undecided`.
 5. With three or more accepted runs, the heading, which is their circular mean, is the bearing.
+6. Any declination is taken off the bearings of the dance and its runs, and they're rounded.
 
 If a dance's runs, apart from a smaller number of reversed ones, are all less than 45° from their
 own circular mean, they're all accepted. A still wider dance can be pulled to one side: angles of
@@ -154,12 +171,13 @@ Proved, for every input on which the program doesn't stop with an internal error
   its heading. A `reversed` run is within 45° of the opposite direction, and an `outlier` is within
   45° of neither. Those limits allow under a millionth of a degree for rounding. An `unreadable` run
   keeps the problem that was found.
-- The bearing is that heading, rounded, and the heading is the mean of the accepted runs. The search
-  checks the second part on every call, and gives no heading that fails it.
+- The bearing is that heading, less any declination and rounded, and the heading is the mean of the
+  accepted runs. The search checks the second part on every call, and gives no heading that fails it.
 - If a dance has accepted runs, they outnumber its reversed runs, and they outnumber its outliers.
 - A dance has no bearing exactly when it has fewer than three accepted runs.
 - A bearing is a whole number from 0 to 359, and its compass point is nearer to that number than any
-  of the other fifteen. The points' names and angles, and the rounding, are only tested.
+  of the other fifteen. The points' names and angles, the rounding, and the subtraction of a
+  declination are only tested.
 - A dance has a mean duration exactly when it has accepted runs, and it lies between the shortest
   and the longest of them. That it's their mean is only tested.
 - A distance is never negative. It counts as calibrated exactly when the duration lies within the
@@ -183,16 +201,24 @@ Proved, for every input on which the program doesn't stop with an internal error
 - The rows of `csv` and `geojson` are the dances in order, each with just its own accepted and
   rejected runs, and then one for the rejected runs with no name, if there are any. Every rejected
   run with a name has a dance. `rough` is `true` exactly for a distance outside the calibration.
+- A declination changes nothing in a dance's row of `csv` or `geojson` but its bearing, with its
+  point, and its goal's position. The goal is worked out from that row's bearing and distance.
+- With a declination, the table ends by saying that its bearings are from magnetic north.
 
-These proofs start from the runs that were read. Of what's printed, they cover only the `~` and the
-notes that they name. For an export, they end at its rows, before those are written as text.
+These proofs start from the runs that were read. Of what's printed, they cover only the `~`, and the
+notes and the last line that they name. For an export, they end at its rows, before those are written
+as text.
 
 Only tested:
 - Reading the options and the file, and so that every row becomes a run. Writing the runs and figures
   into the report, the notes about a missing or weak bearing, and the exit codes. The examples above
   are among the tests.
 - That a printed goal is within a meter of where its printed bearing and distance lead. It's compared
-  with a second method at generated places, and on every bearing at the poles and the date line.
+  with a second method at generated places, and on every bearing at the poles and the date line,
+  with and without a declination.
+- That with a declination, each printed bearing is the one to set on a compass, to half a degree, and
+  that no printed verdict, spread, duration, distance or note changes. Both are tried on generated
+  files and declinations. The name `magnetic_bearing`.
 - Writing the exports. On generated files they're read back, and agree with each other and with the
   table on every run, verdict and figure. A CSV reader and a JSON reader get generated names back.
 - That joined files give the runs that each gives alone.
@@ -207,5 +233,5 @@ Only tested:
 - That the order of the rows changes only the line numbers and the order of the report. The order
   of a dance's notes.
 - Size: a million runs are decoded correctly, in each format. Measured by hand, they take under two
-  seconds and about 300 MB, or up to three seconds and 800 MB if each is a dance of its own. A
+  seconds and about 300 MB, or about three seconds and 800 MB if each is a dance of its own. A
   million scattered runs under one name are much slower, and took up to a minute.
