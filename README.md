@@ -164,55 +164,58 @@ or the first such line in a tie.
 
 ## What's proved and what's tested
 
-Proved, for every input on which the program doesn't stop with an internal error:
-- Decoding puts each run that was read in exactly one place: its own dance's accepted runs, or the
-  rejected list under its dance's name. No two dances have one name.
+The proofs cover the steps between reading and printing: how runs are sorted into dances, and how
+each figure, note and row is worked out. They hold whenever the program doesn't stop with an internal
+error. Reading the input, passing the options and results from step to step, and printing are only
+tested. The one thing proved of the printed text is that, with a declination, the table ends by saying
+that its bearings are from magnetic north.
+
+Proved of runs:
+- Each run that was read ends up in exactly one place: with its own dance, or in the rejected list
+  under its dance's name. No two dances have one name.
 - A dance is judged on all of its readable runs and no others, and accepts just those within 45° of
   its heading. A `reversed` run is within 45° of the opposite direction, and an `outlier` is within
-  45° of neither. Those limits allow under a millionth of a degree for rounding. An `unreadable` run
-  keeps the problem that was found.
-- The bearing is that heading, less any declination and rounded, and the heading is the mean of the
-  accepted runs. The search checks the second part on every call, and gives no heading that fails it.
+  45° of neither. Those limits allow under a millionth of a degree for rounding.
+- An `unreadable` run keeps the problem that was found.
 - If a dance has accepted runs, they outnumber its reversed runs, and they outnumber its outliers.
-- A dance has no bearing exactly when it has fewer than three accepted runs.
-- A bearing is a whole number from 0 to 359, and its compass point is nearer to that number than any
-  of the other fifteen. The points' names and angles, the rounding, and the subtraction of a
-  declination are only tested.
-- A dance has a mean duration exactly when it has accepted runs, and it lies between the shortest
-  and the longest of them. That it's their mean is only tested.
-- A distance is never negative. It counts as calibrated exactly when the duration lies within the
-  calibration's points, ends included, and then it lies between the distances of the points on
-  either side. That it's on the straight line, and its value beyond the ends, are only tested.
-- A duration outside the calibration gets a note that says so, and any distance for it gets a `~`.
-  No other duration gets that note.
-- A dance gets a note about the sun exactly when it was worked out to be more than 0.833° below the
-  horizon, or more than 85° high, for one of its accepted runs.
-- A dance gets the note on a narrow lead exactly when it has a bearing, and one more accepted run
-  than it has `reversed` runs in the rejected list.
-- A dance gets the note on a long pause exactly when one of its readable runs is followed by others,
-  and the next in time is more than 120 seconds later.
-- A dance gets the note on uneven durations exactly when an accepted run is longer than their median
-  tripled, and it's for the first of the longest runs. The tripling is only tested.
-- A dance's start is the time of its earliest readable run, and it has none only if it has no such run.
-- A dance has a goal exactly when it has a bearing, and a distance of less than 100,000.5 m. The
-  goal's position is only tested.
-- The rows of `runs` have each run exactly once, in order of line, under its own dance's name, and
-  as accepted exactly when its dance accepted it.
-- The rows of `csv` and `geojson` are the dances in order, each with just its own accepted and
-  rejected runs, and then one for the rejected runs with no name, if there are any. Every rejected
-  run with a name has a dance. `rough` is `true` exactly for a distance outside the calibration.
-- A declination changes nothing in a dance's row of `csv` or `geojson` but its bearing, with its
-  point, and its goal's position. The goal is worked out from that row's bearing and distance.
-- With a declination, the table ends by saying that its bearings are from magnetic north.
 
-These proofs start from the runs that were read. Of what's printed, they cover only the `~`, and the
-notes and the last line that they name. For an export, they end at its rows, before those are written
-as text.
+Proved of a dance's figures:
+- A dance has no bearing exactly when it has fewer than three accepted runs.
+- Its bearing comes from its heading. That the heading is the mean of the accepted runs is checked
+  on every call. Taking off a declination, and rounding, are only tested.
+- A bearing is a whole number from 0 to 359, and its compass point is the nearest of the sixteen.
+  The points' names and angles are only tested.
+- A dance has a duration exactly when it has accepted runs, and it lies between the shortest and the
+  longest of them. That it's their mean is only tested.
+- A distance is never negative. For a duration within the calibration, ends included, it lies between
+  the distances of the points on either side. Its exact value is only tested.
+- A dance's start is the time of its earliest readable run, if it has one.
+- A dance has a goal exactly when it has a bearing, and a distance of less than 100,000.5 m. Where
+  the goal lies is only tested.
+
+Proved of notes. A dance gets each of these exactly when its condition is met:
+- Outside the calibration: its duration is beyond the first or last point. Any distance is then
+  marked `~`. In an export, just those distances have `rough` as `true`.
+- The sun: for one of its accepted runs, the sun was worked out to be more than 0.833° below the
+  horizon, or more than 85° high.
+- Narrow lead: it has a bearing, and exactly one more accepted run than `reversed` runs.
+- Long pause: more than 120 seconds pass between one of its readable runs and the next in time.
+- Uneven durations: an accepted run lasts more than three times their median. The note names the
+  first of the longest runs. Multiplying by three is only tested.
+
+Proved of exports:
+- `runs` has one row for each run, in order of line, under its own dance's name. The row counts as
+  accepted exactly when the dance accepted that run.
+- `csv` and `geojson` have one row for each dance, in order, with just its own accepted and rejected
+  runs. One more row has the rejected runs with no name, if there are any. No run is left out.
+- A declination changes nothing in a dance's row but its bearing, its compass point and where its
+  goal lies. That it changes those correctly is only tested.
 
 Only tested:
-- Reading the options and the file, and so that every row becomes a run. Writing the runs and figures
-  into the report, the notes about a missing or weak bearing, and the exit codes. The examples above
-  are among the tests.
+- Reading the options and the file, and so that every row becomes a run. REVIEWS.md has two cases in
+  which a run is lost: one with stray quotes, and one with joined files.
+- That every run, figure, note and `~` reaches the printed table. The notes about a missing or weak
+  bearing, and the exit codes. The examples above are among the tests.
 - That a printed goal is within a meter of where its printed bearing and distance lead. It's compared
   with a second method at generated places, and on every bearing at the poles and the date line,
   with and without a declination.
