@@ -65,3 +65,74 @@ README.md or NOTES.md allows each of these, but each could hurt a user.
    look the same, and two runs in each leave both without a bearing.
 7. **Exports don't protect names.** `=1+1` and a terminal's escape codes come out as they went in.
 8. **A million scattered runs under one name are slow.** They took 17 s, and 100,000 took 0.7 s.
+
+## 2027-01-07, of commit bde6095
+There are two more bugs: one loses a run, and one refuses a good file. The program hasn't changed
+since the review above, so its findings stand, and the numbers here run on from it. The examples were
+run with the same options.
+
+### What I tried
+- 50,000 random dances, each in two orders of rows, against exact arithmetic: durations, distances,
+  `rough`, starts, and the notes on a weak bearing, a narrow lead, a pause and uneven durations, with
+  mixed offsets and values at the limits. All were right, and the order changed no figure.
+- Rule 9 on 100,000 dances, with runs up to 44.99° from the mean or its opposite. It held.
+- About 190,000 dances that swing from side to side, with one to three strays. See item 9.
+- Remarks of several lines beside extra columns, and ditto marks on rows with bad values.
+- Leap seconds, the years 0 and 9999, times before 1970, odd offsets, and durations from 5e-324 to
+  1.8e308. Two files as arguments, empty and repeated options, a closed input, and slow pipes that
+  don't block.
+- 200,000 joined files with byte order marks, 16,384 columns, a file of 320 MB, a million unreadable
+  rows, and a calibration of 9,000 points. The slowest took 1.1 s.
+
+### Bug 3: two ditto marks lose a good run if the first is on a row that the tracker couldn't measure
+    dance,time,angle,duration,remark
+    a,2026-06-13T12:00:00Z,0,1,shaded
+    a,,,,"
+    a,2026-06-13T12:00:04Z,0,1,"
+    a,2026-06-13T12:00:06Z,0,1,
+
+**The right answer** is to refuse the file with exit code 2, as it does if line 3 has a time. Line 4
+is a run by NOTES.md's test, and a quoted cell may not take one in. SPEC.md says that every input run
+appears exactly once.
+
+**The program** prints `3 runs in 1 dance: 2 accepted, 1 rejected`, and exits with 1, which is for
+line 3's bad time. Line 4 is nowhere in the table, `csv` or `runs`, and `a` has no bearing. Without the
+ditto marks, it has 180° from three runs. The same happens if line 3 is `a,12:00:02,NA,1,"`.
+
+This is close to bug 1, but needs no quoted comma. Whoever fixes them should also try the file below,
+where the quoted comma is on the second row. `blue` vanishes, the other run is shown as line 2, and
+the exit code is 0.
+
+    remark,dance,time,angle,duration
+    ",blue,2026-06-13T12:00:00Z,0,1
+    ","hive 1, red",2026-06-13T12:00:00Z,90,1
+
+### Bug 4: a remark of two lines refuses a good file, if columns of numbers follow it
+    dance,time,angle,duration,remark,x,y,frame
+    a,2026-06-13T12:00:00Z,0,1,"pollen
+    left leg",120,340,1500
+    a,2026-06-13T12:00:02Z,0,1,,122,338,1560
+    a,2026-06-13T12:00:04Z,0,1,,121,341,1620
+
+**The right answer** is a bearing of 180° from lines 2, 4 and 5, which it gives if the `frame` column
+is removed. This is valid CSV, and NOTES.md says that a quoted cell may span lines, and that other
+columns are ignored. Its test of a run could be read to fit line 3, but 340 and 1500 are outside the
+quoted cell, and are the row's `y` and `frame`. The cell has only three words in it.
+
+**The program** decodes nothing, exits with 2, and says `a quoted cell has another run inside it, on
+line 2 (look for a stray quote)`. There's no such run, and no stray quote. The same happens if the
+remark is followed by just one column that holds a time, such as when the run ended.
+
+### For the owner to decide
+9. **Two strays can turn a good dance by 60°, with no note.** Angles of 30, -30, 30, -30, 30 give 187°,
+   with all five accepted. Add strays at -70 and -80, and it gives 127°: the strays are averaged in,
+   and three good runs are called outliers, so a group of four beats a group of five. Likewise
+   20, -20, 20, -20 give 180°, but with strays at 70 and 90 all six are `undecided`. Both follow
+   README.md's steps, and unlike item 2, both dances are decoded well without their strays. I simulated
+   dances of 4 to 10 runs with 5° of noise and one or two strays. With a swing of ±30°, 4.6% were over
+   30° off with no note, and 5.4% had no bearing. At ±20° each was under 0.1%, and at ±10° there were
+   none. Should the largest group of runs that agree win?
+10. **Unusual line breaks can hide runs, with exit code 0.** If lines end in U+2028 or U+0085, and the
+    last column is an extra one, the whole file is taken for a header, and has `0 runs`. And a lone
+    carriage return, which otherwise refuses the file, loses a run if it's between two rows that end
+    in ditto marks. Few files will have either. Should they be refused?
