@@ -378,6 +378,34 @@ test "a later header that repeats a name refuses the file" with scenarios {
   })
 }
 
+const joined_header =
+  "a header is joined to another row, on line 4" + " (look for a file with no final line break)"
+
+test "a run and a header on one line refuse the file" with scenarios {
+  with_spare_column = """
+    dance,time,angle,duration,bee
+    a,2026-06-13T12:00:00Z,0,1,7
+    a,2026-06-13T12:00:02Z,0,1,7
+    a,2026-06-13T12:00:04Z,0,1,7bee,dance,time,angle,duration
+
+    """
+
+  with_joined_name = """
+    {header}a,2026-06-13T12:00:00Z,0,1
+    a,2026-06-13T12:00:02Z,0,1
+    a,2026-06-13T12:00:04Z,0,1dance,time,duration,angle
+    b,2026-06-13T12:00:10Z,1.2,90
+    b,2026-06-13T12:00:12Z,1.2,91
+    b,2026-06-13T12:00:14Z,1.2,92
+
+    """
+
+  with_tool(() => {
+    expect run_command(greenwich, input: with_spare_column) == refusal(joined_header)
+    expect run_command(greenwich, input: with_joined_name) == refusal(joined_header)
+  })
+}
+
 test "a dance that swings widely from side to side keeps the runs of both sides" with scenarios {
   input = """
     {header}a,2026-06-13T12:00:00Z,-35,1
