@@ -1,0 +1,119 @@
+// Draws files as trackers and spreadsheets write them, and tests that reading them loses no row.
+import random { Rng }
+import ./runs { Run }
+
+const draws_per_seed = 20
+const column_names: List<Text> = ["dance", "time", "angle", "duration"]
+
+// None of these holds a time.
+const spare_headings: List<Text> = ["remark", "bee", "", "x", "1", "2", "bee\nid", "x, y\n(px)"]
+
+const times: List<Text> = [
+  "2026-06-13T12:00:00Z",
+  " 2026-06-13 14:00:02.25+02:00",
+  "2026-06-13t13:00:04.0000000001+01",
+]
+
+// Returns the values that a readable run may have under a heading.
+fn values_under(heading: Str) -> List<Text> {
+  match heading {
+    "dance" => ["a", "7", "hive 1, red", "time"]
+    "time" => times
+    "angle" => ["0", "-90.5"]
+    "duration" => ["1", "0.25"]
+    else => ["", "", "120", "pollen", "pollen, red", "angle", "duration", times[0]]
+  }
+}
+
+fn pick(edit rng: Rng, values: [Text]) -> Text { rng.choice(values) else panic("there are values") }
+
+// The cells are as they're written in the file, with any quotes. The first row is the header.
+data Sheet { headings: List<Text>, rows: List<List<Text>>, line_break: Text }
+
+// Draws a header, with its columns in any order, and some readable runs.
+fn Sheet.draw(edit rng: Rng, run_count: Size) -> Sheet {
+  spare_count = rng.below(6)
+  var headings = column_names + rng.sample(spare_headings, spare_count)
+  if rng.chance(0.7) { rng.shuffle(edit headings) }
+
+  var rows: List<List<Text>> = [headings]
+  for _ in 0..run_count {
+    rows.push(headings.map(heading => pick(edit rng, values_under(heading))))
+  }
+
+  quotes_all = rng.chance(0.25)
+  for edit cells in rows {
+    for edit cell in cells {
+      if quotes_all or cell.has(',') or cell.has('\n') { cell = "\"{cell}\"" }
+    }
+  }
+
+  Sheet { headings, rows, line_break: pick(edit rng, ["\n", "\r\n"]) }
+}
+
+fn Sheet.text(self) -> Text {
+  @rows.flat_map(cells => [cells.join(","), @line_break]).join("")
+}
+
+// Draws a file that ends with a line break. It may start with a byte order mark or an empty line,
+// and its last row may be empty.
+fn draw_file(edit rng: Rng) -> Text {
+  run_count = rng.below(3)
+  var sheet = Sheet.draw(edit rng, run_count)
+  if rng.chance(0.2) {
+    sheet.rows.push(List.filled(1 + rng.below(sheet.headings.size), ""))
+  }
+
+  pick(edit rng, ["", "\u{feff}"]) + pick(edit rng, ["", "", sheet.line_break]) + sheet.text()
+}
+
+// Returns none if the file is refused.
+fn runs_of(text: Str) -> List<Run>? {
+  runs.parse(text) catch _ { return none }
+}
+
+// Returns the runs that the files give alone, with their lines run on, or none if one is refused.
+fn runs_of_each(files: [Text]) -> List<Run>? {
+  var found = List<Run>(), lines_above = 0
+  for file in files {
+    found.append((try runs_of(file)).map(run => Run { ..run, line: lines_above + run.line }))
+    lines_above += file.count("\n")
+  }
+
+  found
+}
+
+test "files that end with a line break can be joined, and give the runs that each gives alone" (
+  seed: u64,
+) {
+  var rng = random.new(seed)
+  for _ in 0..draws_per_seed {
+    files = List.filled_by(3, _ => draw_file(edit rng))
+    alone = runs_of_each(files) else continue
+    expect runs_of(files.join("")) == alone
+  }
+}
+
+test "however joined files end, they give the runs that each gives alone, or are refused" (
+  seed: u64,
+) {
+  var rng = random.new(seed)
+  for _ in 0..draws_per_seed {
+    files = List.filled_by(3, _ => {
+      file = draw_file(edit rng)
+      if rng.chance(0.5) { "{file.trim_suffix("\n").trim_suffix("\r")}" } else { file }
+    })
+
+    alone = runs_of_each(files) else continue
+    if runs_of(files.join("")) is some(joined) { expect joined == alone }
+  }
+}
+
+test "a file needs no final line break, alone or last" (seed: u64) {
+  var rng = random.new(seed)
+  for _ in 0..draws_per_seed {
+    above = if rng.chance(0.5) { draw_file(edit rng) } else { "" }
+    text = above + draw_file(edit rng)
+    expect runs_of(text.trim_suffix("\n").trim_suffix("\r")) == runs_of(text)
+  }
+}
