@@ -26,12 +26,16 @@ None. The owner has settled the eight that were here, and their answers are unde
 14. With a declination, each bearing that I'm shown is the one to set on my compass, and the output
     says that it's magnetic, even if the declination is 0.
 15. A declination changes no verdict, spread, duration, distance or note.
+16. When I join files that can each be read, and whose runs are all readable, I get every run as its
+    own file gives it, or a refusal. It's never a refusal if each file ends with a line break, and no
+    heading holds a time.
 
 ## Other rules that a user would notice
 - A row with a bad value, no dance name or the wrong number of cells is rejected as `unreadable`,
   and the other rows are still decoded. A time with no offset from UTC is a bad value, and so is a
   duration of 0.
-- Broken quoting, a missing or repeated column, or text that isn't UTF-8 refuses the whole file.
+- Broken quoting, a missing or repeated column, or text that isn't UTF-8 refuses the whole file. The
+  message about a header gives the line that it starts on.
 - A quoted cell may span lines, but not take in another run, as two ditto marks would: that's broken
   quoting too. A line counts as a run if it has a time, or an angle and a duration, in their columns.
 - Cells are separated by commas, and any kind of space around a value is dropped. A space outside a
@@ -42,6 +46,10 @@ None. The owner has settled the eight that were here, and their answers are unde
   identical rows are two runs.
 - The first header is the first line that isn't empty. A later one that repeats one of the four
   names refuses the whole file. A later row that lacks one of them is a run, and changes no columns.
+- A later header that starts with blank headings refuses the file if its first run has no cells for
+  some of them, and is readable without them. It has been joined to an empty row, such as `,,,`.
+- A byte order mark is dropped if just line breaks come between it and a header, even from the end
+  of a name.
 - Times are read to the microsecond, and a pause runs from one run's time to the next one's.
 - Durations are compared with three times their median as decimals, to 15 or more digits.
 - If an option is given twice, the last one counts.

@@ -43,9 +43,6 @@ The input is a CSV file, or standard input, with a header and these columns in a
 | `angle` | Degrees clockwise from the top of the picture, facing the comb, from -360 to 360 |
 | `duration` | Seconds |
 
-You can join files, by putting one's lines after the other's. A later row that has all four names
-among its cells is a new header, and the rows below it are read by its columns. Line numbers run on.
-
 | Option | What it takes |
 |-|-|
 | `--latitude`, `--longitude` | The hive's location in degrees. South and west are negative |
@@ -57,6 +54,20 @@ among its cells is a new header, and the rows below it are read by its columns. 
 The exit code is 0 if every row could be read, 1 if the report was printed but lists unreadable rows,
 2 if the options or the whole file were refused, and 3 if the report couldn't be written. It's 141 if
 the reader of a pipe went away.
+
+## Joining files
+
+You can join files, by putting one's lines after the other's. A later row that has all four names
+among its cells is a new header, and the rows below it are read by its columns. Line numbers run on.
+This is a safe way to join them, since it adds any final line break that's missing:
+
+    awk 1 monday.csv tuesday.csv > both.csv
+
+`cat` doesn't, so one file's last row can land on the same line as the next one's header. The file is
+then refused, if that row is a readable run. The run is known by its time, so a later header can't
+have a time where the runs above it have theirs. **An unreadable row can't always be told from a
+header's spare columns.** One with no usable time may be listed nowhere, and the next file's runs are
+then listed as unreadable. A file with no final line break is fine alone, or last.
 
 ## Using a hand compass
 
@@ -224,7 +235,8 @@ Only tested:
   files and declinations. The name `magnetic_bearing`.
 - Writing the exports. On generated files they're read back, and agree with each other and with the
   table on every run, verdict and figure. A CSV reader and a JSON reader get generated names back.
-- That joined files give the runs that each gives alone.
+- That joined files of readable runs give the runs that each gives alone, or are refused, and that
+  they aren't refused if each ends with a line break. It's tried on generated files.
 - That a clear dance gets a heading, and the right one, and that a toss-up is `undecided`. The
   arithmetic of a circular mean, and of the angle between two directions.
 - That runs less than 45° from their own mean are all accepted, among fewer reversed ones. That

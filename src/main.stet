@@ -51,6 +51,16 @@ fn read_runs(file: cli.FileOrDash?) -> List<runs.Run> {
   runs.parse(bytes.utf8() else fail NotUtf8 {})
 }
 
+fn header_message(error: runs.HeaderError) -> Text {
+  place = "on line {error.line}"
+  match error.problem {
+    :missing_column(name) => "the header has no column called {name}, {place}"
+    :repeated_column(name) => "the header has more than one column called {name}, {place}"
+    :joined_to_row =>
+      "a header is joined to another row, {place} (look for a file with no final line break)"
+  }
+}
+
 // Prints the message on standard error, with any control characters escaped, and returns the code.
 fn complain(exit: Exit, message: Str) -> u8 {
   io.report(exit.code, "waggle: {system.unquoted_line(message)}")
@@ -63,9 +73,7 @@ fn main() -> u8 {
       io.Error(reason) => "{reason}"
       NotUtf8(_) => "the input isn't UTF-8 text"
       csv.ParseError(reason) => "{reason}"
-      runs.HeaderError(:missing_column(name)) => "the header has no column called {name}"
-      runs.HeaderError(:repeated_column(name)) =>
-        "the header has more than one column called {name}"
+      runs.HeaderError(header) => header_message(header)
       runs.StrayQuoteError(stray) =>
         "a quoted cell has another run inside it, on line {stray.line} (look for a stray quote)"
     })

@@ -259,9 +259,9 @@ test "input that isn't a table of runs is refused" with scenarios {
   with_tool(() => {
     expect run_command("x {greenwich}") == refusal("\"x\": no such file or folder")
     expect run_command(greenwich, input: "dance,angle\n")
-      == refusal("the header has no column called time")
+      == refusal("the header has no column called time, on line 1")
     expect run_command(greenwich, input: "dance,dance\n")
-      == refusal("the header has more than one column called dance")
+      == refusal("the header has more than one column called dance, on line 1")
     expect run_command(greenwich, input: "{header}\"a")
       == refusal("a quote isn't closed, on line 2")
 
@@ -374,7 +374,7 @@ test "a later header that repeats a name refuses the file" with scenarios {
 
   with_tool(() => {
     expect run_command(greenwich, input)
-      == refusal("the header has more than one column called angle")
+      == refusal("the header has more than one column called angle, on line 5")
   })
 }
 

@@ -23,57 +23,66 @@ pub type Reading = measured(Measurement) | unreadable(Problem)
 // A run is known by the line that it starts on. `dance` is empty if that couldn't be read.
 pub data Run { line: Int, dance: Text, reading: Reading }
 
-pub type HeaderError = missing_column(Text) | repeated_column(Text)
+pub type HeaderProblem = missing_column(Text) | repeated_column(Text) | joined_to_row
 
-// The row that starts on this line has a quoted cell with another run inside it.
+// In each of these errors, `line` is where the row at fault starts.
+pub data HeaderError { line: Int, problem: HeaderProblem }
+
+// The row has a quoted cell with another run inside it.
 pub data StrayQuoteError { line: Int }
 
 // Where each column is, and how many there are in all.
 data Columns { dance: Size, time: Size, angle: Size, duration: Size, count: Size }
 
+const column_names: List<Text> = ["dance", "time", "angle", "duration"]
 const byte_order_mark = "\u{feff}"
 
-fn is_heading(cell: Str, name: Str) -> Bool { unicode.trim(cell).equals_no_case_ascii(name) }
-
-fn find_column(header: [Text], name: Str) -> Size {
-  if header.count(cell => is_heading(cell, name)) > 1 { fail HeaderError.repeated_column(name) }
-  header.find_where(cell => is_heading(cell, name)) else fail HeaderError.missing_column(name)
+// A later file's byte order mark comes before its first heading, in whichever cell that lands.
+fn is_heading(cell: Str, name: Str) -> Bool {
+  unicode.trim(cell.trim_prefix(byte_order_mark)).equals_no_case_ascii(name)
 }
 
-fn Columns.new(header: [Text]) -> Columns {
+fn find_column(line: Int, header: [Text], name: Str) -> Size {
+  if header.count(cell => is_heading(cell, name)) > 1 {
+    fail HeaderError { line, problem: :repeated_column(name) }
+  }
+
+  header.find_where(cell => is_heading(cell, name))
+    else fail HeaderError { line, problem: :missing_column(name) }
+}
+
+fn Columns.new(line: Int, header: [Text]) -> Columns {
   Columns {
-    dance: find_column(header, "dance"),
-    time: find_column(header, "time"),
-    angle: find_column(header, "angle"),
-    duration: find_column(header, "duration"),
+    dance: find_column(line, header, "dance"),
+    time: find_column(line, header, "time"),
+    angle: find_column(line, header, "angle"),
+    duration: find_column(line, header, "duration"),
     count: header.size,
   }
 }
 
-// Returns the columns that a later row names, or none if it isn't a header.
-fn later_header(cells: [Text]) -> Columns? {
-  first = (try cells.first()).trim_prefix(byte_order_mark)
-  for name in ["dance", "time", "angle", "duration"] {
-    if not (is_heading(first, name) or cells[1..].any(cell => is_heading(cell, name))) {
-      return none
-    }
-  }
+fn has_heading(cells: [Text], name: Str) -> Bool { cells.any(cell => is_heading(cell, name)) }
+fn has_all_names(cells: [Text]) -> Bool { column_names.all(name => has_heading(cells, name)) }
 
-  Columns([first] + cells[1..])
+// Returns the columns that a later row names, or none if it isn't a header.
+fn later_header(line: Int, cells: [Text]) -> Columns? {
+  if has_all_names(cells) { Columns(line, cells) } else { none }
 }
 
 fn starts_with_header(text: Str) -> Bool {
   var reader = csv.reader(text, ',')
-  (reader.next() catch _ { false }) and later_header(reader.row) is not none
+  (reader.next() catch _ { false }) and has_all_names(reader.row)
 }
 
 // The CSV reader skips a byte order mark only at the start of its text. Anywhere else, it takes a
-// quote after the mark for broken quoting.
+// quote after the mark for broken quoting. And if a file starts with an empty line, its mark can
+// land in the last cell of the file before it.
 fn without_marks_before_headers(text: Str) -> Text {
   var kept = "", rest = text
-  while rest.cut_text("\n{byte_order_mark}") is (before, some(after)) {
+  while rest.cut_text(byte_order_mark) is (before, some(after)) {
     kept.add(before)
-    kept.add(if starts_with_header(after) { "\n" } else { "\n{byte_order_mark}" })
+    is_at_line_break = before.ends_with("\n") or after.get(0) is some('\r' | '\n')
+    if not (is_at_line_break and starts_with_header(after)) { kept.add(byte_order_mark) }
     rest = after
   }
 
@@ -116,18 +125,62 @@ fn Columns.looks_like_run(self, line: Str) -> Bool {
 // Two stray quotes, such as ditto marks, are valid CSV: they make one cell of all that's between
 // them. This counts the runs that a person would see on the lines of such a row. If one of those
 // lines is a header, the rest are judged by its columns.
-fn Columns.runs_in_joined_lines(self, cells: [Text]) -> Int {
+fn Columns.runs_in_joined_lines(self, start: Int, cells: [Text]) -> Int {
   if not cells.any(cell => cell.has('\n')) { return 0 }
   var columns = self, count = 0
   for line in cells.join(",").lines() {
     if columns.looks_like_run(line) {
       count += 1
     } else {
-      columns = later_header(line.split(',').map(cell => "{cell}")) else columns
+      columns = later_header(start, line.split(',').map(cell => "{cell}")) else columns
     }
   }
 
   count
+}
+
+const fraction_bytes = ascii_set(".0123456789")
+
+// If the time is a run's last cell, the next file's first heading can come straight after it.
+fn starts_with_time(cell: Str) -> Bool {
+  text = unicode.trim(cell).bytes
+  fraction_start = "2026-06-21T14:05:09".size
+  if text.size <= fraction_start { return false }
+  offset_start = text.skip(fraction_start, fraction_bytes)
+  for offset_size in 1..="+02:00".size {
+    if time.parse(text.first_items(offset_start + offset_size)) is not none { return true }
+  }
+
+  false
+}
+
+// A run is known by its time here, since a header's spare columns can have any other headings.
+fn Columns.has_time(self, cells: [Text]) -> Bool { starts_with_time(cells.get(@time) else "") }
+
+// If a file has no final line break, its last cell and the next file's first heading become one.
+fn Columns.is_run_and_header(self, cells: [Text]) -> Bool {
+  column_names.all(name => {
+    has_heading(cells, name)
+      or (cells.size > @count and unicode.trim(cells[@count - 1]).lower_ascii().ends_with(name))
+  }) and @has_time(cells)
+}
+
+// If such a file ends with an empty row, such as `,,,`, the next header gains blank headings. They
+// show only in that its first run has no cells for them. `reader` has just read the header.
+fn is_empty_row_and_header(reader: csv.Reader) -> Bool {
+  header = reader.row
+  blank_count = header.find_where(cell => not cell.is_blank()) else header.size
+  if blank_count == 0 { return false }
+
+  var below = copy reader
+  while below.next() catch _ { false } {
+    if below.row.all(cell => cell.is_blank()) { continue }
+    gained = header.size - below.row.size
+    return 0 < gained <= blank_count
+      and Columns(reader.line, header[gained..]).reading(below.row) is :measured(_)
+  }
+
+  false
 }
 
 // Returns a run for each row, apart from headers and rows that have nothing in them. A run is read
@@ -135,25 +188,39 @@ fn Columns.runs_in_joined_lines(self, cells: [Text]) -> Int {
 pub fn parse(text: Str) -> List<Run> {
   unmarked = without_marks_before_headers(text)
   var reader = csv.reader(unmarked, ',')
-  if not reader.next() { fail HeaderError.missing_column("dance") }
-  var columns = Columns(reader.row)
-  if columns.runs_in_joined_lines(reader.row) > 0 { fail StrayQuoteError { line: reader.line } }
+  if not reader.next() {
+    fail HeaderError { line: 1, problem: :missing_column("dance") }
+  }
+
+  var columns = Columns(reader.line, reader.row)
+  if columns.runs_in_joined_lines(reader.line, reader.row) > 0 {
+    fail StrayQuoteError { line: reader.line }
+  }
 
   var runs = List<Run>()
   while reader.next() {
-    if reader.row.all(cell => cell.is_blank()) { continue }
-    if later_header(reader.row) is some(next) {
+    line = reader.line
+    cells = reader.row
+    if cells.all(cell => cell.is_blank()) { continue }
+    if columns.is_run_and_header(cells) { fail HeaderError { line, problem: :joined_to_row } }
+    if later_header(line, cells) is some(next) {
+      if is_empty_row_and_header(reader) { fail HeaderError { line, problem: :joined_to_row } }
+
       // A stray quote can join a header to a run above it, or to one below.
-      if [columns, next].any(either => either.runs_in_joined_lines(reader.row) > 0) {
-        fail StrayQuoteError { line: reader.line }
+      hides_run_above = cells.join(",")
+        .lines()
+        .any(joined => { columns.has_time(joined.split(',').map(cell => "{cell}")) })
+
+      if hides_run_above or next.runs_in_joined_lines(line, cells) > 0 {
+        fail StrayQuoteError { line }
       }
 
       columns = next
       continue
     }
 
-    if columns.runs_in_joined_lines(reader.row) > 1 { fail StrayQuoteError { line: reader.line } }
-    runs.push(columns.run(reader.line, reader.row))
+    if columns.runs_in_joined_lines(line, cells) > 1 { fail StrayQuoteError { line } }
+    runs.push(columns.run(line, cells))
   }
 
   runs

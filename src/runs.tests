@@ -56,9 +56,17 @@ test "a row without a trustworthy name belongs to no dance" {
 }
 
 test "a bad header or broken quoting fails the whole file" {
-  expect parse("") fails HeaderError.missing_column("dance")
-  expect parse("dance,time,angle\n") fails HeaderError.missing_column("duration")
-  expect parse("dance,time,angle,duration,Angle\n") fails HeaderError.repeated_column("angle")
+  expect parse("") fails HeaderError { line: 1, problem: :missing_column("dance") }
+  expect parse("dance,time,angle\n") fails HeaderError {
+    line: 1,
+    problem: :missing_column("duration"),
+  }
+
+  expect parse("dance,time,angle,duration,Angle\n") fails HeaderError {
+    line: 1,
+    problem: :repeated_column("angle"),
+  }
+
   expect parse("{header}\"a,b\nc") fails csv.ParseError { line: 2, kind: :unclosed_quote }
 }
 
@@ -87,6 +95,30 @@ test "a later row is a header only if its own cells have all four names" {
 
   expect parse("{header}{row}\na,2026-06-21T12:00:00Z,10,2").map(run => run.reading)
     == [:unreadable(:bad_time), measured(10.0, 2.0)]
+}
+
+test "a header can't share a line with a run, an empty row or another header" {
+  rows = each(
+    "dance,angle,duration,time\na,0,1,2026-06-21T12:00:00.5+02:00bee,dance,time,angle,duration",
+    "{header}a,2026-06-21T12:00:00Z,0,\"1\"\"Dance\",time,angle,duration",
+    "{header}a,2026-06-21T12:00:00Z,NA,1bee,dance,time,angle,duration",
+    "{header},,,{header}\na,2026-06-21T12:00:00Z,0,1",
+    "{header},,\u{feff}{header}a,2026-06-21T12:00:00Z,0,1",
+  )
+
+  expect parse(rows) fails HeaderError { line: 2, problem: :joined_to_row }
+  expect parse(header.trim() + header) fails HeaderError { line: 1, .. }
+}
+
+test "a later header can start with blank headings, and a row below it can be unreadable" {
+  expect parse("{header},{header}0,a,2026-06-21T12:00:00Z,10,2\na,2026-06-21T12:00:00Z,10,2")
+      .map(run => run.reading)
+    == [measured(10.0, 2.0), :unreadable(:wrong_cell_count)]
+}
+
+test "a byte order mark before a header doesn't join the last name in the file above" {
+  expect parse("time,angle,duration,dance\n2026-06-21T12:00:00Z,0,1,a\u{feff}\r\n{header}")[0].dance
+    == "a"
 }
 
 test "a later header's byte order mark can be on either side of a quote" {

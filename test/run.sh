@@ -38,6 +38,16 @@ expect_exit 1 waggle damaged.csv
 expect_text out '4 runs in 1 dance: 3 accepted, 1 rejected'
 expect_text err "1 run couldn't be read"
 
+# README.md's way to join files is safe for one that has no final line break.
+printf %s "$(cat runs.csv)" > unfinished.csv
+awk 1 unfinished.csv runs.csv > both.csv
+expect_exit 0 waggle both.csv
+expect_text out '6 runs in 1 dance: 6 accepted, 0 rejected'
+
+cat unfinished.csv runs.csv > both.csv
+expect_exit 2 waggle both.csv
+expect_text err 'line 4'
+
 # A lost report is 3 even with unreadable rows, since 1 would say that it was printed.
 with_closed_output() { "$@" >&-; }
 with_full_disk() { "$@" > /dev/full; }
