@@ -406,6 +406,24 @@ test "a run and a header on one line refuse the file" with scenarios {
   })
 }
 
+test "a misspelled later header refuses the file" with scenarios {
+  input = """
+    {header}a,2026-06-13T12:00:00Z,0,1
+    a,2026-06-13T12:00:02Z,0,1
+    a,2026-06-13T12:00:04Z,0,1
+    Dance, time ,duration,angel
+    b,2026-06-13T12:00:10Z,1.2,90
+    b,2026-06-13T12:00:12Z,1.2,91
+    b,2026-06-13T12:00:14Z,1.2,92
+
+    """
+
+  with_tool(() => {
+    expect run_command("{greenwich} --format csv", input)
+      == refusal("the header has no column called angle, on line 5")
+  })
+}
+
 test "a dance that swings widely from side to side keeps the runs of both sides" with scenarios {
   input = """
     {header}a,2026-06-13T12:00:00Z,-35,1
