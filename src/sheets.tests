@@ -1,6 +1,6 @@
 // Draws files as trackers and spreadsheets write them, and tests that reading them loses no row.
 import random { Rng }
-import ./runs { Run }
+import ./runs { HeaderError, Run }
 
 const draws_per_seed = 20
 const column_names: List<Text> = ["dance", "time", "angle", "duration"]
@@ -72,6 +72,14 @@ fn runs_of(text: Str) -> List<Run>? {
   runs.parse(text) catch _ { return none }
 }
 
+fn header_error(text: Str) -> HeaderError? {
+  _ = runs.parse(text) catch e {
+    return if e is HeaderError(found) { found } else { none }
+  }
+
+  none
+}
+
 // Returns the runs that the files give alone, with their lines run on, or none if one is refused.
 fn runs_of_each(files: [Text]) -> List<Run>? {
   var found = List<Run>(), lines_above = 0
@@ -115,5 +123,33 @@ test "a file needs no final line break, alone or last" (seed: u64) {
     above = if rng.chance(0.5) { draw_file(edit rng) } else { "" }
     text = above + draw_file(edit rng)
     expect runs_of(text.trim_suffix("\n").trim_suffix("\r")) == runs_of(text)
+  }
+}
+
+test "a later header that has lost any one name is refused, with that name and its line" (
+  seed: u64,
+) {
+  var rng = random.new(seed)
+  for _ in 0..draws_per_seed {
+    above = draw_file(edit rng)
+    if runs_of(above) is none { continue }
+
+    var sheet = Sheet.draw(edit rng, 2)
+    if rng.chance(0.5) {
+      sheet.rows[0] = sheet.rows[0].map(cell => cell.upper_ascii())
+    }
+
+    name = pick(edit rng, column_names)
+    column = sheet.headings.find(name) else panic("every name is there")
+    if rng.chance(0.2) {
+      _ = sheet.rows[0].remove(column)
+    } else {
+      other_names = column_names.filter(other => other != name)
+      sheet.rows[0][column] = pick(edit rng, ["", "{name}s", "angel", other_names[0]])
+    }
+
+    text = above + pick(edit rng, ["", "\u{feff}"]) + sheet.text()
+    line = above.count("\n") + 1
+    expect header_error(text) == HeaderError { line, problem: :missing_column(name) }
   }
 }
