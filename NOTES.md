@@ -45,7 +45,7 @@ None. The owner has settled the eight that were here, and their answers are unde
   A name's case counts, and so does a character of no width, but not how an accent was typed. Two
   identical rows are two runs.
 - The first header is the first line that isn't empty. A later one that repeats one of the four
-  names refuses the whole file. A later row that lacks one of them is a run, and changes no columns.
+  names refuses the whole file.
 - A later header that starts with blank headings refuses the file if its first run has no cells for
   some of them, and is readable without them. It has been joined to an empty row, such as `,,,`.
 - A byte order mark is dropped if just line breaks come between it and a header, even from the end

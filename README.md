@@ -69,6 +69,11 @@ have a time where the runs above it have theirs. **An unreadable row can't alway
 header's spare columns.** One with no usable time may be listed nowhere, and the next file's runs are
 then listed as unreadable. A file with no final line break is fine alone, or last.
 
+A later row that isn't a readable run, and has just three of the four names, is taken for a misspelled
+header, and the file is refused. **A row with fewer than three is still a run.** So a header with two
+names wrong is listed as unreadable, and the rows below it are read by the columns of the file above,
+which can give wrong bearings.
+
 ## Using a hand compass
 
 If your chart gives a declination of 2.7° east, add `--declination 2.7`. For 15.3° west, add

@@ -64,14 +64,19 @@ fn Columns.new(line: Int, header: [Text]) -> Columns {
 fn has_heading(cells: [Text], name: Str) -> Bool { cells.any(cell => is_heading(cell, name)) }
 fn has_all_names(cells: [Text]) -> Bool { column_names.all(name => has_heading(cells, name)) }
 
+fn missing_names(cells: [Text]) -> List<Text> {
+  column_names.filter(name => not has_heading(cells, name))
+}
+
 // Returns the columns that a later row names, or none if it isn't a header.
 fn later_header(line: Int, cells: [Text]) -> Columns? {
   if has_all_names(cells) { Columns(line, cells) } else { none }
 }
 
+// A header that lacks one name counts, so that the refusal can say which.
 fn starts_with_header(text: Str) -> Bool {
   var reader = csv.reader(text, ',')
-  (reader.next() catch _ { false }) and has_all_names(reader.row)
+  (reader.next() catch _ { false }) and missing_names(reader.row).size <= 1
 }
 
 // The CSV reader skips a byte order mark only at the start of its text. Anywhere else, it takes a
@@ -219,8 +224,15 @@ pub fn parse(text: Str) -> List<Run> {
       continue
     }
 
+    // If a misspelled header passed for a run, the rows below it would be read by the wrong
+    // columns.
+    run = columns.run(line, cells)
+    if run.reading is :unreadable(_) and missing_names(cells) is [name] {
+      fail HeaderError { line, problem: :missing_column(name) }
+    }
+
     if columns.runs_in_joined_lines(line, cells) > 1 { fail StrayQuoteError { line } }
-    runs.push(columns.run(line, cells))
+    runs.push(run)
   }
 
   runs

@@ -85,16 +85,23 @@ test "a stray quote in a later header can't take in the run above or below it" {
   expect parse("{header}{rows}") fails StrayQuoteError { line: 2 }
 }
 
-test "a later row is a header only if its own cells have all four names" {
+test "a later row is a run if its own cells have fewer than three of the names" {
   row = each(
-    "dance,time,angle,angle",
-    "dance,time,angle,seconds",
+    "dance,time,time,time",
+    "dance,time,degrees,seconds",
     "\"dance,time,duration,angle\",,,",
     "\"see\ndance,time,duration,angle\nabove\",,,",
   )
 
   expect parse("{header}{row}\na,2026-06-21T12:00:00Z,10,2").map(run => run.reading)
     == [:unreadable(:bad_time), measured(10.0, 2.0)]
+}
+
+test "a later row with just three of the names refuses the file, unless it's a readable run" {
+  row = each("dance,time,angle,angle", "dance,time,angle,seconds", "angle,dance,time")
+  expect parse("{header}{row}") fails HeaderError { line: 2, problem: :missing_column("duration") }
+  expect parse("dance,time,angle,duration,x,y\ndance,2026-06-21T12:00:00Z,10,2,time,angle")
+    == [Run { line: 2, dance: "dance", reading: measured(10.0, 2.0) }]
 }
 
 test "a header can't share a line with a run, an empty row or another header" {
