@@ -65,9 +65,9 @@ This is a safe way to join them, since it adds any final line break that's missi
 
 `cat` doesn't, so one file's last row can land on the same line as the next one's header. The file is
 then refused, if that row is a readable run. The run is known by its time, so a later header can't
-have a time where the runs above it have theirs. **An unreadable row can't always be told from a
-header's spare columns.** One with no usable time may be listed nowhere, and the next file's runs are
-then listed as unreadable. A file with no final line break is fine alone, or last.
+have a time in it. **An unreadable row can't always be told from a header's spare columns.** One with
+no usable time may be listed nowhere, and the next file's runs are then listed as unreadable. A file
+with no final line break is fine alone, or last.
 
 A later row that isn't a readable run, and has just three of the four names, is taken for a misspelled
 header, and the file is refused. **A row with fewer than three is still a run.** So a header with two

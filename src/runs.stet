@@ -86,8 +86,11 @@ fn without_marks_before_headers(text: Str) -> Text {
   var kept = "", rest = text
   while rest.cut_text(byte_order_mark) is (before, some(after)) {
     kept.add(before)
-    is_at_line_break = before.ends_with("\n") or after.get(0) is some('\r' | '\n')
-    if not (is_at_line_break and starts_with_header(after)) { kept.add(byte_order_mark) }
+    is_at_line_break = kept.ends_with("\n") or after.get(0) is some('\r' | '\n')
+
+    // The next file's mark may come straight after this file's header.
+    (file, _) = after.trim_prefix(byte_order_mark).cut_text(byte_order_mark)
+    if not (is_at_line_break and starts_with_header(file)) { kept.add(byte_order_mark) }
     rest = after
   }
 
@@ -159,15 +162,13 @@ fn starts_with_time(cell: Str) -> Bool {
   false
 }
 
-// A run is known by its time here, since a header's spare columns can have any other headings.
-fn Columns.has_time(self, cells: [Text]) -> Bool { starts_with_time(cells.get(@time) else "") }
-
 // If a file has no final line break, its last cell and the next file's first heading become one.
+// The run is known by its time, since a header's spare columns can have any other headings.
 fn Columns.is_run_and_header(self, cells: [Text]) -> Bool {
   column_names.all(name => {
     has_heading(cells, name)
       or (cells.size > @count and unicode.trim(cells[@count - 1]).lower_ascii().ends_with(name))
-  }) and @has_time(cells)
+  }) and cells.any(cell => starts_with_time(cell))
 }
 
 // If such a file ends with an empty row, such as `,,,`, the next header gains blank headings. They
@@ -212,9 +213,9 @@ pub fn parse(text: Str) -> List<Run> {
       if is_empty_row_and_header(reader) { fail HeaderError { line, problem: :joined_to_row } }
 
       // A stray quote can join a header to a run above it, or to one below.
-      hides_run_above = cells.join(",")
-        .lines()
-        .any(joined => { columns.has_time(joined.split(',').map(cell => "{cell}")) })
+      hides_run_above = cells.any(cell => {
+        cell.split_in(ascii_set(",\n")).any(part => starts_with_time(part))
+      })
 
       if hides_run_above or next.runs_in_joined_lines(line, cells) > 0 {
         fail StrayQuoteError { line }

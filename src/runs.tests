@@ -114,6 +114,11 @@ test "a header can't share a line with a run, an empty row or another header" {
   )
 
   expect parse(rows) fails HeaderError { line: 2, problem: :joined_to_row }
+  expect parse("{header},,{header}a,2026-06-21T12:00:00Z,0,1bee,{header}") fails HeaderError {
+    line: 3,
+    problem: :joined_to_row,
+  }
+
   expect parse(header.trim() + header) fails HeaderError { line: 1, .. }
 }
 
@@ -124,12 +129,13 @@ test "a later header can start with blank headings, and a row below it can be un
 }
 
 test "a byte order mark before a header doesn't join the last name in the file above" {
-  expect parse("time,angle,duration,dance\n2026-06-21T12:00:00Z,0,1,a\u{feff}\r\n{header}")[0].dance
-    == "a"
+  above = "time,angle,duration,dance\n2026-06-21T12:00:00Z,0,1,a"
+  below = each("\u{feff}\r\n{header}", "\u{feff}\ndance,time,angle,\"duration\"\u{feff}\n{header}")
+  expect parse(above + below) == [Run { line: 2, dance: "a", reading: measured(0.0, 1.0) }]
 }
 
 test "a later header's byte order mark can be on either side of a quote" {
-  first = each("\u{feff}\"duration\"", "\"\u{feff}duration\"")
+  first = each("\u{feff}\"duration\"", "\u{feff}\u{feff}duration", "\"\u{feff}duration\"")
   expect parse("{header}{first},angle,time,dance\n2,10,2026-06-21T12:00:00Z,a")
     == [Run { line: 3, dance: "a", reading: measured(10.0, 2.0) }]
 }
