@@ -278,9 +278,33 @@ test "a pair of stray quotes can't hide runs" with scenarios {
     a,{noon},40,1,"
     """
 
+  with_tool(() => { expect run_command(greenwich, input) == stray_quote_on(3) })
+}
+
+fn stray_quote_on(line: Int) -> CommandResult {
+  refusal("a quoted cell has another run inside it, on line {line} (look for a stray quote)")
+}
+
+test "two ditto marks can't hide a run beside a quoted comma" with scenarios {
+  remark_last = """
+    dance,time,angle,duration,remark
+    "hive 1, red",2026-06-13T12:00:00Z,90,1,"
+    blue,2026-06-13T12:00:10Z,0,1,"
+    blue,2026-06-13T12:00:12Z,0,1,
+    blue,2026-06-13T12:00:14Z,0,1,
+
+    """
+
+  remark_first = """
+    remark,dance,time,angle,duration
+    ",blue,{noon},0,1
+    ","hive 1, red",{noon},90,1
+
+    """
+
   with_tool(() => {
-    expect run_command(greenwich, input)
-      == refusal("a quoted cell has another run inside it, on line 3 (look for a stray quote)")
+    expect run_command(greenwich, input: remark_last) == stray_quote_on(2)
+    expect run_command(greenwich, input: remark_first) == stray_quote_on(2)
   })
 }
 
