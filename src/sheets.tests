@@ -153,3 +153,35 @@ test "a later header that has lost any one name is refused, with that name and i
     expect header_error(text) == HeaderError { line, problem: :missing_column(name) }
   }
 }
+
+fn put_ditto_mark(edit rng: Rng, edit cells: List<Text>) {
+  column = rng.below(cells.size)
+  cells[column] = "\""
+}
+
+// Returns the line that each row starts on, apart from the headers.
+fn lines_of_runs(sheets: [Sheet]) -> List<Int> {
+  var lines = List<Int>(), line = 1
+  for sheet in sheets {
+    for index, cells in sheet.rows {
+      if index > 0 { lines.push(line) }
+      line += 1 + cells.sum(cell => cell.count("\n"))
+    }
+  }
+
+  lines
+}
+
+test "wherever two ditto marks fall, every row is listed or the file is refused" (seed: u64) {
+  var rng = random.new(seed)
+  for _ in 0..draws_per_seed {
+    var sheet = Sheet.draw(edit rng, 3)
+    for _ in 0..2 {
+      row = rng.between(1, 3)
+      put_ditto_mark(edit rng, edit sheet.rows[row])
+    }
+
+    found = runs_of(sheet.text()) else continue
+    expect found.map(run => run.line) == lines_of_runs([sheet])
+  }
+}
