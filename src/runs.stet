@@ -123,24 +123,45 @@ fn Columns.run(self, line: Int, cells: [Text]) -> Run {
   Run { line, dance: dance_name(cells[@dance]), reading: @reading(cells) }
 }
 
-// Either sign will do, since a stray quote may stand in place of one value.
-fn Columns.looks_like_run(self, line: Str) -> Bool {
-  cells = line.split(',').map(cell => unicode.trim(cell))
-  time.parse(cells.get(@time) else "") is not none
-    or [@angle, @duration].all(column => cells.get(column)?.to_float() is not none)
+// Two stray quotes, such as ditto marks, are valid CSV: they make one cell of all that's between
+// them. This returns the cells that a person would see on each line of such a row. Any other cell
+// stays whole, even if it has commas.
+fn lines_without_quotes(cells: [Text]) -> List<List<Text>> {
+  var lines = List<List<Text>>(), line = List<Text>()
+  for cell in cells {
+    if not cell.has('\n') {
+      line.push(cell)
+      continue
+    }
+
+    for index, part in cell.split('\n').list() {
+      if index > 0 { lines.push(replace(edit line, [])) }
+      for piece in part.split(',') { line.push(piece) }
+    }
+  }
+
+  lines.push(line)
+  lines
 }
 
-// Two stray quotes, such as ditto marks, are valid CSV: they make one cell of all that's between
-// them. This counts the runs that a person would see on the lines of such a row. If one of those
-// lines is a header, the rest are judged by its columns.
+// Either sign will do, since a stray quote may stand in place of one value.
+fn Columns.looks_like_run(self, cells: [Text]) -> Bool {
+  time.parse(unicode.trim(cells.get(@time) else "")) is not none
+    or [@angle, @duration].all(
+      column => unicode.trim(cells.get(column) else "").to_float() is not none
+    )
+}
+
+// Counts the runs on the lines of a row that spans several. If one of those lines is a header, the
+// rest are judged by its columns.
 fn Columns.runs_in_joined_lines(self, start: Int, cells: [Text]) -> Int {
   if not cells.any(cell => cell.has('\n')) { return 0 }
   var columns = self, count = 0
-  for line in cells.join(",").lines() {
+  for line in lines_without_quotes(cells) {
     if columns.looks_like_run(line) {
       count += 1
     } else {
-      columns = later_header(start, line.split(',').map(cell => "{cell}")) else columns
+      columns = later_header(start, line) else columns
     }
   }
 
@@ -213,10 +234,7 @@ pub fn parse(text: Str) -> List<Run> {
       if is_empty_row_and_header(reader) { fail HeaderError { line, problem: :joined_to_row } }
 
       // A stray quote can join a header to a run above it, or to one below.
-      hides_run_above = cells.any(cell => {
-        cell.split_in(ascii_set(",\n")).any(part => starts_with_time(part))
-      })
-
+      hides_run_above = lines_without_quotes(cells).any(parts => parts.any(starts_with_time))
       if hides_run_above or next.runs_in_joined_lines(line, cells) > 0 {
         fail StrayQuoteError { line }
       }
