@@ -308,6 +308,29 @@ test "two ditto marks can't hide a run beside a quoted comma" with scenarios {
   })
 }
 
+test "two ditto marks can't hide a row, if one or both weren't measured" with scenarios {
+  start = "dance,time,angle,duration,remark\na,{noon},0,1,shaded\n"
+  first_unmeasured = """
+    {start}a,,,,"
+    a,2026-06-13T12:00:04Z,0,1,"
+    a,2026-06-13T12:00:06Z,0,1,
+
+    """
+
+  second_unmeasured = """
+    {start}a,2026-06-13T12:00:02Z,0,1,
+    a,2026-06-13T12:00:04Z,0,1,"
+    a,,,,"
+
+    """
+
+  with_tool(() => {
+    expect run_command(greenwich, input: first_unmeasured) == stray_quote_on(3)
+    expect run_command("{greenwich} --format runs", input: second_unmeasured) == stray_quote_on(4)
+    expect run_command(greenwich, input: "{start}a,,,,\"\na,,,,\"\n") == stray_quote_on(3)
+  })
+}
+
 test "a missing or impossible option is refused" with scenarios {
   options = each(
     "--latitude 51.5",
