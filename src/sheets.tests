@@ -154,7 +154,18 @@ test "a later header that has lost any one name is refused, with that name and i
   }
 }
 
-fn put_ditto_mark(edit rng: Rng, edit cells: List<Text>) {
+// Takes away some of the runs' values, as a tracker does if it loses the bee.
+fn Sheet.lose_values(edit self, edit rng: Rng) {
+  for edit cells in @rows[1..] {
+    chance = rng.choice([0.0, 0.5, 1.0]) else panic("there are chances")
+    for column, heading in @headings {
+      if heading != "dance" and rng.chance(chance) { cells[column] = pick(edit rng, ["", "NA"]) }
+    }
+  }
+}
+
+fn Sheet.put_ditto_mark(edit self, edit rng: Rng) {
+  edit cells = @rows[rng.below(@rows.size)]
   column = rng.below(cells.size)
   cells[column] = "\""
 }
@@ -175,13 +186,27 @@ fn lines_of_runs(sheets: [Sheet]) -> List<Int> {
 test "wherever two ditto marks fall, every row is listed or the file is refused" (seed: u64) {
   var rng = random.new(seed)
   for _ in 0..draws_per_seed {
-    var sheet = Sheet.draw(edit rng, 3)
-    for _ in 0..2 {
-      row = rng.between(1, 3)
-      put_ditto_mark(edit rng, edit sheet.rows[row])
-    }
+    sheet_count = rng.between(1, 2)
+    var sheets = List.filled_by(sheet_count, _ => Sheet.draw(edit rng, 3))
+    for edit sheet in sheets { sheet.lose_values(edit rng) }
+    for _ in 0..2 { sheets[rng.below(sheet_count)].put_ditto_mark(edit rng) }
 
-    found = runs_of(sheet.text()) else continue
-    expect found.map(run => run.line) == lines_of_runs([sheet])
+    // A later header that has lost two of its names to the marks is listed too.
+    found = runs_of(sheets.map(sheet => sheet.text()).join("")) else continue
+    expect lines_of_runs(sheets).filter(line => not found.any(run => run.line == line)) == []
+    if sheet_count == 1 { expect found.size == 3 }
+  }
+}
+
+test "quotes that open in one row and close in another refuse the file, measured or not" (
+  seed: u64,
+) {
+  var rng = random.new(seed)
+  for _ in 0..draws_per_seed {
+    var sheet = Sheet.draw(edit rng, 3)
+    sheet.lose_values(edit rng)
+    sheet.rows[1][rng.below(sheet.headings.size)] = "\"pollen"
+    sheet.rows[rng.between(2, 3)][rng.below(sheet.headings.size)] = "5\""
+    expect runs_of(sheet.text()) is none
   }
 }
