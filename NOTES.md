@@ -29,6 +29,8 @@ None. The owner has settled the eight that were here, and their answers are unde
 16. When I join files that can each be read, and whose runs are all readable, I get every run as its
     own file gives it, or a refusal. It's never a refusal if each file ends with a line break, and no
     heading holds a time.
+17. Wherever two ditto marks fall, in rows that have a cell for each column, every row is listed,
+    measured or not, or the file is refused.
 
 ## Other rules that a user would notice
 - A row with a bad value, no dance name or the wrong number of cells is rejected as `unreadable`,

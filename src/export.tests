@@ -80,7 +80,10 @@ fn expect_name_back(name: Str) {
 // A name is read without the spaces around it, and with its accents joined to their letters.
 test "any name comes back from every export" (text: Text) {
   name = unicode.nfc(unicode.trim(text))
-  if not name.is_blank() { expect_name_back(name) }
+  if name.is_blank() { return }
+
+  // One that looks like rows between stray quotes is refused, so it never reaches an export.
+  expect_name_back(name) catch runs.StrayQuoteError(_) { expect name.has('\n') and name.has(',') }
 }
 
 test "a name comes back with the characters that CSV, JSON or a terminal treats specially" {
@@ -91,7 +94,7 @@ test "a name comes back with the characters that CSV, JSON or a terminal treats 
   }
 
   expect_name_back(
-    each("\"", "\\", "null", "-", "=1+1", "\u{feff}a", "a\r\nb", "a\n\nb", "\\u0041")
+    each("\"", "\\", "null", "-", "=1+1", "\u{feff}a", "a\r\nb", "a\n\nb", "a,b\nc,d", "\\u0041")
   )
 }
 

@@ -152,20 +152,42 @@ fn Columns.looks_like_run(self, cells: [Text]) -> Bool {
     )
 }
 
-// Counts the runs on the lines of a row that spans several. If one of those lines is a header, the
-// rest are judged by its columns.
-fn Columns.runs_in_joined_lines(self, start: Int, cells: [Text]) -> Int {
-  if not cells.any(cell => cell.has('\n')) { return 0 }
-  var columns = self, count = 0
+// A ditto mark is a whole cell, so a comma or a line break comes after one and before the next.
+fn is_between_ditto_marks(cell: Str) -> Bool {
+  cell.has('\n') and cell[0] is ',' | '\r' | '\n' and cell[cell.size - 1] is ',' | '\n'
+}
+
+// Rows that were swallowed leave commas in the cell, or else the wrong number of cells in its row.
+fn Columns.may_hide_rows(self, cells: [Text], cell: Str) -> Bool {
+  cell.has('\n') and (cell.has(',') or cells.size != @count)
+}
+
+// Whether a row that isn't a header has swallowed another. README.md gives this test.
+fn Columns.run_hides_row(self, start: Int, cells: [Text]) -> Bool {
+  if not cells.any(cell => cell.has('\n')) { return false }
+  if cells.any(cell => @may_hide_rows(cells, cell) and is_between_ditto_marks(cell)) { return true }
+
+  var columns = self, run_count = 0, full_count = 0
   for line in lines_without_quotes(cells) {
     if columns.looks_like_run(line) {
-      count += 1
-    } else {
-      columns = later_header(start, line) else columns
+      run_count += 1
+    } else if later_header(start, line) is some(next) {
+      columns = next
+      continue
     }
+
+    if line.size == columns.count { full_count += 1 }
   }
 
-  count
+  run_count > 1 or full_count > 1
+}
+
+// Whether the header of these columns has swallowed a row, above it or below. The columns of the
+// file above play no part, so that a header that can be read alone can also be joined.
+fn Columns.header_hides_row(self, cells: [Text]) -> Bool {
+  if not cells.any(cell => cell.has('\n')) { return false }
+  cells.any(is_between_ditto_marks)
+    or lines_without_quotes(cells).any(line => @looks_like_run(line) or line.any(starts_with_time))
 }
 
 const fraction_bytes = ascii_set(".0123456789")
@@ -220,38 +242,28 @@ pub fn parse(text: Str) -> List<Run> {
   }
 
   var columns = Columns(reader.line, reader.row)
-  if columns.runs_in_joined_lines(reader.line, reader.row) > 0 {
-    fail StrayQuoteError { line: reader.line }
-  }
+  if columns.header_hides_row(reader.row) { fail StrayQuoteError { line: reader.line } }
 
   var runs = List<Run>()
   while reader.next() {
     line = reader.line
     cells = reader.row
-    if cells.all(cell => cell.is_blank()) { continue }
     if columns.is_run_and_header(cells) { fail HeaderError { line, problem: :joined_to_row } }
     if later_header(line, cells) is some(next) {
       if is_empty_row_and_header(reader) { fail HeaderError { line, problem: :joined_to_row } }
-
-      // A stray quote can join a header to a run above it, or to one below.
-      hides_run_above = lines_without_quotes(cells).any(parts => parts.any(starts_with_time))
-      if hides_run_above or next.runs_in_joined_lines(line, cells) > 0 {
-        fail StrayQuoteError { line }
-      }
-
+      if next.header_hides_row(cells) { fail StrayQuoteError { line } }
       columns = next
       continue
     }
 
-    // If a misspelled header passed for a run, the rows below it would be read by the wrong
-    // columns.
+    // A misspelled header can't pass for a run, or the rows below would get the wrong columns.
     run = columns.run(line, cells)
     if run.reading is :unreadable(_) and missing_names(cells) is [name] {
       fail HeaderError { line, problem: :missing_column(name) }
     }
 
-    if columns.runs_in_joined_lines(line, cells) > 1 { fail StrayQuoteError { line } }
-    runs.push(run)
+    if columns.run_hides_row(line, cells) { fail StrayQuoteError { line } }
+    if not cells.all(cell => cell.is_blank()) { runs.push(run) }
   }
 
   runs

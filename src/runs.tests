@@ -70,6 +70,15 @@ test "a bad header or broken quoting fails the whole file" {
   expect parse("{header}\"a,b\nc") fails csv.ParseError { line: 2, kind: :unclosed_quote }
 }
 
+test "two ditto marks can't hide rows that are short, or that have nothing else in them" {
+  rows = each("a,\"\nb,\"", ",,,\"\n\",,,", ",,,\"\r\n\",,,")
+  expect parse("{header}{rows}") fails StrayQuoteError { line: 2 }
+}
+
+test "a name that can't be told from a swallowed row is refused too" {
+  expect parse("{header}\",,,\na\",2026-06-21T12:00:00Z,0,1") fails StrayQuoteError { line: 2 }
+}
+
 test "a stray quote in the header can't take in the first run" {
   expect parse(
     "dance,time,angle,duration,\"\n\",2026-06-21T12:00:00Z,0,1,x"
