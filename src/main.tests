@@ -331,6 +331,64 @@ test "two ditto marks can't hide a row, if one or both weren't measured" with sc
   })
 }
 
+test "a remark of two lines is read, with numbers or a time after it" with scenarios {
+  input = """
+    dance,time,angle,duration,remark,x,y,frame
+    a,2026-06-13T12:00:00Z,0,1,"pollen
+    left leg",120,340,1500
+    a,2026-06-13T12:00:02Z,0,1,,122,338,1560
+    a,2026-06-13T12:00:04Z,0,1,,121,341,1620
+    dance,time,angle,duration,remark,ended
+    b,2026-06-13T12:00:10Z,88,2,,2026-06-13T12:00:12Z
+    b,2026-06-13T12:00:14Z,90,2,"two followers
+    then none",2026-06-13T12:00:16Z
+    b,2026-06-13T12:00:18Z,92,2,,2026-06-13T12:00:20Z
+
+    """
+
+  stdout = """
+    Dances
+    dance  bearing  spread  duration  distance  runs  lines
+    a      180° S       0°    1.00 s         -     3  2 4 5
+    b      270° W       2°    2.00 s         -     3  7 8 10
+
+    6 runs in 2 dances: 6 accepted, 0 rejected
+
+    """
+
+  with_tool(() => {
+    expect run_command(greenwich, input) == CommandResult { stdout }
+  })
+}
+
+test "remarks and unmeasured rows aren't taken for headers or stray quotes" with scenarios {
+  input = """
+    dance,time,angle,duration,remark,hidden
+    a,2026-06-13T12:00:00Z,0,1,,
+    a,2026-06-13T12:00:02Z,NA,NA,angle,duration
+    a,,,,"out of
+    the picture",
+    video,frame,x,y,bee,remark,duration,angle,time,dance
+    v2,60,120,340,7,,1.2,1,2026-06-13T12:00:04Z,a
+    v2,90,121,341,7,,1.4,2,2026-06-13T12:00:06Z,a
+    """
+
+  stdout = """
+    line,dance,time,bearing,point,duration,verdict,problem
+    2,a,2026-06-13T12:00:00Z,180,S,1.00,accepted,
+    3,a,,,,,unreadable,the angle isn't a number from -360 to 360
+    4,a,,,,,unreadable,the time isn't like 2026-06-21T14:05:09+02:00
+    7,a,2026-06-13T12:00:04Z,181,S,1.20,accepted,
+    8,a,2026-06-13T12:00:06Z,182,S,1.40,accepted,
+
+    """
+
+  with_tool(() => {
+    expect run_command("{greenwich} --format runs", input)
+      == CommandResult { exit_code: 1, stdout, stderr: "waggle: 2 runs couldn't be read\n" }
+  })
+}
+
 test "a missing or impossible option is refused" with scenarios {
   options = each(
     "--latitude 51.5",
