@@ -51,6 +51,19 @@ fn Sheet.draw(edit rng: Rng, run_count: Size) -> Sheet {
   Sheet { headings, rows, line_break: pick(edit rng, ["\n", "\r\n"]) }
 }
 
+const long_remarks: List<Text> = ["pollen\nleft leg", "out of\n\nthe picture\n", "\n2 bees\r\n3"]
+
+// Puts remarks of several lines, with no commas, in some of the runs' spare cells.
+fn Sheet.add_long_remarks(edit self, edit rng: Rng, remarks: [Text] = long_remarks) {
+  for edit cells in @rows[1..] {
+    for column, heading in @headings {
+      if not column_names.has(heading) and rng.chance(0.25) {
+        cells[column] = "\"{pick(edit rng, remarks)}\""
+      }
+    }
+  }
+}
+
 fn Sheet.text(self) -> Text {
   @rows.flat_map(cells => [cells.join(","), @line_break]).join("")
 }
@@ -60,6 +73,7 @@ fn Sheet.text(self) -> Text {
 fn draw_file(edit rng: Rng) -> Text {
   run_count = rng.below(3)
   var sheet = Sheet.draw(edit rng, run_count)
+  sheet.add_long_remarks(edit rng)
   if rng.chance(0.2) {
     sheet.rows.push(List.filled(1 + rng.below(sheet.headings.size), ""))
   }
@@ -188,7 +202,11 @@ test "wherever two ditto marks fall, every row is listed or the file is refused"
   for _ in 0..draws_per_seed {
     sheet_count = rng.between(1, 2)
     var sheets = List.filled_by(sheet_count, _ => Sheet.draw(edit rng, 3))
-    for edit sheet in sheets { sheet.lose_values(edit rng) }
+    for edit sheet in sheets {
+      sheet.lose_values(edit rng)
+      sheet.add_long_remarks(edit rng)
+    }
+
     for _ in 0..2 { sheets[rng.below(sheet_count)].put_ditto_mark(edit rng) }
 
     // A later header that has lost two of its names to the marks is listed too.
@@ -208,5 +226,46 @@ test "quotes that open in one row and close in another refuse the file, measured
     sheet.rows[1][rng.below(sheet.headings.size)] = "\"pollen"
     sheet.rows[rng.between(2, 3)][rng.below(sheet.headings.size)] = "5\""
     expect runs_of(sheet.text()) is none
+  }
+}
+
+// Expects the same runs as the sheet gives with each remark on one line, or a refusal if that gets
+// one.
+fn expect_only_lines_to_change(sheet: Sheet) {
+  var flat = copy sheet
+  for edit cells in flat.rows[1..] {
+    cells = cells.map(cell => cell.replace("\r", "").replace("\n", " "))
+  }
+
+  lines = lines_of_runs([sheet])
+  expected = runs_of(flat.text()).map(found => {
+    List.filled_by(found.size, index => Run { ..found[index], line: lines[index] })
+  })
+
+  expect runs_of(sheet.text()) == expected
+}
+
+test "remarks of several lines with no commas change nothing but line numbers" (seed: u64) {
+  var rng = random.new(seed)
+  for _ in 0..draws_per_seed {
+    var sheet = Sheet.draw(edit rng, 3)
+    sheet.lose_values(edit rng)
+
+    // The quotes of these two stand alone, as ditto marks do.
+    sheet.add_long_remarks(edit rng, long_remarks + ["\npollen\n", "\n"])
+    expect_only_lines_to_change(sheet)
+  }
+}
+
+test "a remark of two lines with a comma between its words changes nothing else either" (
+  seed: u64,
+) {
+  var rng = random.new(seed)
+  for _ in 0..draws_per_seed {
+    var sheet = Sheet.draw(edit rng, 2)
+    sheet.lose_values(edit rng)
+    column = sheet.headings.find("remark") else continue
+    sheet.rows[1][column] = pick(edit rng, ["\"pollen, red\nleft leg\"", "\"pollen\nleft, red\""])
+    expect_only_lines_to_change(sheet)
   }
 }
