@@ -31,6 +31,8 @@ None. The owner has settled the eight that were here, and their answers are unde
     heading holds a time.
 17. Wherever two ditto marks fall, in rows that have a cell for each column, every row is listed,
     measured or not, or the file is refused.
+18. A remark of several lines of plain words, with no commas, in a row that has a cell for each
+    column, changes nothing but line numbers, whatever the columns beside it hold.
 
 ## Other rules that a user would notice
 - A row with a bad value, no dance name or the wrong number of cells is rejected as `unreadable`,
@@ -38,8 +40,11 @@ None. The owner has settled the eight that were here, and their answers are unde
   duration of 0.
 - Broken quoting, a missing or repeated column, or text that isn't UTF-8 refuses the whole file. The
   message about a header gives the line that it starts on.
-- A quoted cell may span lines, but not take in another run, as two ditto marks would: that's broken
-  quoting too. A line counts as a run if it has a time, or an angle and a duration, in their columns.
+- In README.md's test of a cell that spans lines, a header among the lines isn't a row, but gives the
+  columns for the lines below it. If the row has one cell for each column, the values after the closing
+  quote are its own, and aren't taken for another run's. A dance's name is tested as a remark is.
+- A heading may span lines too. The file is refused if it starts and ends as ditto marks leave it, or
+  if any line of its header then has a time, or an angle and a duration in their columns.
 - Cells are separated by commas, and any kind of space around a value is dropped. A space outside a
   cell's quotes is broken quoting. Headings may be in any case, and other columns are ignored. A row
   with nothing in it isn't a run.

@@ -74,6 +74,19 @@ header, and the file is refused. **A row with fewer than three is still a run.**
 names wrong is listed as unreadable, and the rows below it are read by the columns of the file above,
 which can give wrong bearings.
 
+## Remarks and ditto marks
+
+A quoted cell, such as a remark, may span lines. But two stray quotes, such as ditto marks, also make
+one cell of all the rows between them, and the input can't always say which was meant. So this is the
+test of a cell that spans lines:
+
+- It's a remark if it has no commas, and its row has one cell for each column.
+- Otherwise, the file is refused if the cell starts and ends with a comma or a line break, as ditto
+  marks leave it, or if without its quotes it would make two rows. That's two lines that each have one
+  cell for each column, or two that each have a time, or an angle and a duration, in their columns.
+
+If a true remark is refused, take out its commas or its line breaks.
+
 ## Using a hand compass
 
 If your chart gives a declination of 2.7° east, add `--declination 2.7`. For 15.3° west, add
@@ -228,8 +241,9 @@ Proved of exports:
   goal lies. That it changes those correctly is only tested.
 
 Only tested:
-- Reading the options and the file, and so that every row becomes a run. REVIEWS.md has two cases in
-  which a run is lost: one with stray quotes, and one with joined files.
+- Reading the options and the file, and so that every row becomes a run. On generated files, two ditto
+  marks lose no row, a remark of several lines with no commas changes only line numbers, and a later
+  header that lacks one name is refused.
 - That every run, figure, note and `~` reaches the printed table. The notes about a missing or weak
   bearing, and the exit codes. The examples above are among the tests.
 - That a printed goal is within a meter of where its printed bearing and distance lead. It's compared

@@ -157,18 +157,31 @@ fn is_between_ditto_marks(cell: Str) -> Bool {
   cell.has('\n') and cell[0] is ',' | '\r' | '\n' and cell[cell.size - 1] is ',' | '\n'
 }
 
-// Rows that were swallowed leave commas in the cell, or else the wrong number of cells in its row.
-fn Columns.may_hide_rows(self, cells: [Text], cell: Str) -> Bool {
-  cell.has('\n') and (cell.has(',') or cells.size != @count)
+// Rows that were swallowed leave commas in the cell, or else a row that isn't full: one that
+// doesn't have one cell for each column.
+fn may_hide_rows(cell: Str, is_in_full_row: Bool) -> Bool {
+  cell.has('\n') and (cell.has(',') or not is_in_full_row)
 }
 
 // Whether a row that isn't a header has swallowed another. README.md gives this test.
 fn Columns.run_hides_row(self, start: Int, cells: [Text]) -> Bool {
-  if not cells.any(cell => cell.has('\n')) { return false }
-  if cells.any(cell => @may_hide_rows(cells, cell) and is_between_ditto_marks(cell)) { return true }
+  is_full = cells.size == @count
+  first = cells.find_where(cell => may_hide_rows(cell, is_full)) else return false
+  if cells.any(cell => may_hide_rows(cell, is_full) and is_between_ditto_marks(cell)) {
+    return true
+  }
+
+  // In a full row, a plain remark stays one cell. The values after a closing quote are the row's
+  // own, though they may fall under the time, or the angle and the duration, on their line.
+  var judged = copy cells
+  for index, edit cell in judged {
+    if is_full and not may_hide_rows(cell, is_full) and (index > first or cell.has('\n')) {
+      cell.clear()
+    }
+  }
 
   var columns = self, run_count = 0, full_count = 0
-  for line in lines_without_quotes(cells) {
+  for line in lines_without_quotes(judged) {
     if columns.looks_like_run(line) {
       run_count += 1
     } else if later_header(start, line) is some(next) {
