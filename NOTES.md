@@ -39,7 +39,7 @@ None. The owner has settled the eight that were here, and their answers are unde
   and the other rows are still decoded. A time with no offset from UTC is a bad value, and so is a
   duration of 0.
 - Broken quoting, a missing or repeated column, or text that isn't UTF-8 refuses the whole file. The
-  message about a header gives the line that it starts on.
+  message about quoting or a header gives the line that its row starts on.
 - In README.md's test of a cell that spans lines, a header among the lines isn't a row, but gives the
   columns for the lines below it. If the row has one cell for each column, the values after the closing
   quote are its own, and aren't taken for another run's. A dance's name is tested as a remark is.

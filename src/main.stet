@@ -73,6 +73,7 @@ fn main() -> u8 {
       io.Error(reason) => "{reason}"
       NotUtf8(_) => "the input isn't UTF-8 text"
       csv.ParseError(reason) => "{reason}"
+      runs.BrokenRowError(row) => "in the row that starts on line {row.line}, {row.reason}"
       runs.HeaderError(header) => header_message(header)
       runs.StrayQuoteError(stray) =>
         "a quoted cell has another run inside it, on line {stray.line} (look for a stray quote)"

@@ -308,6 +308,22 @@ test "two ditto marks can't hide a run beside a quoted comma" with scenarios {
   })
 }
 
+test "quoting that breaks on a later line is refused with its row's line too" with scenarios {
+  input = """
+    dance,time,angle,duration,remark
+
+    blue,{noon},0,1,"
+    "hive 1, red",{noon},90,1,"
+    """
+
+  with_tool(() => {
+    expect run_command(greenwich, input) == refusal(
+      "in the row that starts on line 3, there's text after a cell's closing quote, on line 4"
+        + " (a quote inside a quoted cell has to be doubled)"
+    )
+  })
+}
+
 test "two ditto marks can't hide a row, if one or both weren't measured" with scenarios {
   start = "dance,time,angle,duration,remark\na,{noon},0,1,shaded\n"
   first_unmeasured = """

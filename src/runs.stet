@@ -31,6 +31,9 @@ pub data HeaderError { line: Int, problem: HeaderProblem }
 // The row has a quoted cell with another run inside it.
 pub data StrayQuoteError { line: Int }
 
+// The row's quoting breaks on a later line than its first.
+pub data BrokenRowError { line: Int, reason: csv.ParseError }
+
 // Where each column is, and how many there are in all.
 data Columns { dance: Size, time: Size, angle: Size, duration: Size, count: Size }
 
@@ -245,12 +248,19 @@ fn is_empty_row_and_header(reader: csv.Reader) -> Bool {
   false
 }
 
+fn next_row(edit reader: csv.Reader) -> Bool {
+  reader.next() catch reason {
+    if reason.line > reader.line { fail BrokenRowError { line: reader.line, reason } }
+    fail reason
+  }
+}
+
 // Returns a run for each row, apart from headers and rows that have nothing in them. A run is read
 // by the nearest header above it, since files may have been joined.
 pub fn parse(text: Str) -> List<Run> {
   unmarked = without_marks_before_headers(text)
   var reader = csv.reader(unmarked, ',')
-  if not reader.next() {
+  if not next_row(edit reader) {
     fail HeaderError { line: 1, problem: :missing_column("dance") }
   }
 
@@ -258,7 +268,7 @@ pub fn parse(text: Str) -> List<Run> {
   if columns.header_hides_row(reader.row) { fail StrayQuoteError { line: reader.line } }
 
   var runs = List<Run>()
-  while reader.next() {
+  while next_row(edit reader) {
     line = reader.line
     cells = reader.row
     if columns.is_run_and_header(cells) { fail HeaderError { line, problem: :joined_to_row } }
