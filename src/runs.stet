@@ -65,15 +65,9 @@ fn Columns.new(line: Int, header: [Text]) -> Columns {
 }
 
 fn has_heading(cells: [Text], name: Str) -> Bool { cells.any(cell => is_heading(cell, name)) }
-fn has_all_names(cells: [Text]) -> Bool { column_names.all(name => has_heading(cells, name)) }
 
 fn missing_names(cells: [Text]) -> List<Text> {
   column_names.filter(name => not has_heading(cells, name))
-}
-
-// Returns the columns that a later row names, or none if it isn't a header.
-fn later_header(line: Int, cells: [Text]) -> Columns? {
-  if has_all_names(cells) { Columns(line, cells) } else { none }
 }
 
 // A header that lacks one name counts, so that the refusal can say which.
@@ -129,17 +123,20 @@ fn Columns.run(self, line: Int, cells: [Text]) -> Run {
 // Two stray quotes, such as ditto marks, are valid CSV: they make one cell of all that's between
 // them. This returns the cells that a person would see on each line of such a row. Any other cell
 // stays whole, even if it has commas.
-fn lines_without_quotes(cells: [Text]) -> List<List<Text>> {
-  var lines = List<List<Text>>(), line = List<Text>()
+fn lines_without_quotes(cells: [Str]) -> List<List<Str>> {
+  var lines = List<List<Str>>(), line = List<Str>()
   for cell in cells {
     if not cell.has('\n') {
       line.push(cell)
       continue
     }
 
-    for index, part in cell.split('\n').list() {
-      if index > 0 { lines.push(replace(edit line, [])) }
+    var rest = cell
+    loop {
+      (part, after) = rest.cut('\n')
       for piece in part.split(',') { line.push(piece) }
+      rest = after else break
+      lines.push(replace(edit line, []))
     }
   }
 
@@ -148,7 +145,7 @@ fn lines_without_quotes(cells: [Text]) -> List<List<Text>> {
 }
 
 // Either sign will do, since a stray quote may stand in place of one value.
-fn Columns.looks_like_run(self, cells: [Text]) -> Bool {
+fn Columns.looks_like_run(self, cells: [Str]) -> Bool {
   time.parse(unicode.trim(cells.get(@time) else "")) is not none
     or [@angle, @duration].all(
       column => unicode.trim(cells.get(column) else "").to_float() is not none
@@ -176,19 +173,18 @@ fn Columns.run_hides_row(self, start: Int, cells: [Text]) -> Bool {
 
   // In a full row, a plain remark stays one cell. The values after a closing quote are the row's
   // own, though they may fall under the time, or the angle and the duration, on their line.
-  var judged = copy cells
-  for index, edit cell in judged {
-    if is_full and not may_hide_rows(cell, is_full) and (index > first or cell.has('\n')) {
-      cell.clear()
-    }
-  }
+  judged = List.filled_by(cells.size, index => {
+    cell = cells[index][..]
+    is_own = is_full and not may_hide_rows(cell, is_full) and (index > first or cell.has('\n'))
+    if is_own { cell[..0] } else { cell }
+  })
 
   var columns = self, run_count = 0, full_count = 0
   for line in lines_without_quotes(judged) {
     if columns.looks_like_run(line) {
       run_count += 1
-    } else if later_header(start, line) is some(next) {
-      columns = next
+    } else if column_names.all(name => line.any(cell => is_heading(cell, name))) {
+      columns = Columns(start, line.map(cell => "{cell}"))
       continue
     }
 
@@ -203,7 +199,8 @@ fn Columns.run_hides_row(self, start: Int, cells: [Text]) -> Bool {
 fn Columns.header_hides_row(self, cells: [Text]) -> Bool {
   if not cells.any(cell => cell.has('\n')) { return false }
   cells.any(is_between_ditto_marks)
-    or lines_without_quotes(cells).any(line => @looks_like_run(line) or line.any(starts_with_time))
+    or lines_without_quotes(cells.map(cell => cell[..]))
+      .any(line => @looks_like_run(line) or line.any(starts_with_time))
 }
 
 const fraction_bytes = ascii_set(".0123456789")
@@ -221,13 +218,12 @@ fn starts_with_time(cell: Str) -> Bool {
   false
 }
 
-// If a file has no final line break, its last cell and the next file's first heading become one.
-// The run is known by its time, since a header's spare columns can have any other headings.
-fn Columns.is_run_and_header(self, cells: [Text]) -> Bool {
-  column_names.all(name => {
-    has_heading(cells, name)
-      or (cells.size > @count and unicode.trim(cells[@count - 1]).lower_ascii().ends_with(name))
-  }) and cells.any(cell => starts_with_time(cell))
+// If a file has no final line break, its last run's last cell takes in the next file's first
+// heading.
+fn Columns.is_run_and_heading(self, cells: [Text], name: Str) -> Bool {
+  cells.size > @count
+    and unicode.trim(cells[@count - 1]).lower_ascii().ends_with(name)
+    and cells.any(starts_with_time)
 }
 
 // If such a file ends with an empty row, such as `,,,`, the next header gains blank headings. They
@@ -271,17 +267,25 @@ pub fn parse(text: Str) -> List<Run> {
   while next_row(edit reader) {
     line = reader.line
     cells = reader.row
-    if columns.is_run_and_header(cells) { fail HeaderError { line, problem: :joined_to_row } }
-    if later_header(line, cells) is some(next) {
-      if is_empty_row_and_header(reader) { fail HeaderError { line, problem: :joined_to_row } }
-      if next.header_hides_row(cells) { fail StrayQuoteError { line } }
-      columns = next
+    if column_names.all(name => has_heading(cells, name)) {
+      // A run is known by its time here, since a header's spare columns can have any other
+      // headings.
+      if cells.any(starts_with_time) or is_empty_row_and_header(reader) {
+        fail HeaderError { line, problem: :joined_to_row }
+      }
+
+      columns = Columns(line, cells)
+      if columns.header_hides_row(cells) { fail StrayQuoteError { line } }
       continue
     }
 
     // A misspelled header can't pass for a run, or the rows below would get the wrong columns.
     run = columns.run(line, cells)
     if run.reading is :unreadable(_) and missing_names(cells) is [name] {
+      if columns.is_run_and_heading(cells, name) {
+        fail HeaderError { line, problem: :joined_to_row }
+      }
+
       fail HeaderError { line, problem: :missing_column(name) }
     }
 
