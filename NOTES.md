@@ -1,7 +1,8 @@
 # Notes
 
 ## Open questions about the spec
-None. The owner has settled the eight that were here, and their answers are under the other rules.
+None. The owner has settled the eight that were here, and their answers are under the other rules. The
+questions in REVIEWS.md are settled too.
 
 ## Rules that must always hold
 1. Every run in my file appears exactly once: with its dance, or in the rejected list with a reason.
@@ -41,8 +42,7 @@ None. The owner has settled the eight that were here, and their answers are unde
 - Broken quoting, a missing or repeated column, or text that isn't UTF-8 refuses the whole file. The
   message about quoting or a header gives the line that its row starts on.
 - In README.md's test of a cell that spans lines, a header among the lines isn't a row, but gives the
-  columns for the lines below it. If the row has one cell for each column, the values after the closing
-  quote are its own, and aren't taken for another run's. A dance's name is tested as a remark is.
+  columns for the lines below it. A dance's name is tested as a remark is.
 - A heading may span lines too. The file is refused if it starts and ends as ditto marks leave it, or
   if any line of its header then has a time, or an angle and a duration in their columns.
 - Cells are separated by commas, and any kind of space around a value is dropped. A space outside a

@@ -43,6 +43,9 @@ The input is a CSV file, or standard input, with a header and these columns in a
 | `angle` | Degrees clockwise from the top of the picture, facing the comb, from -360 to 360 |
 | `duration` | Seconds |
 
+Lines must end in LF or CRLF. With any other line break, the file may be refused, or runs may be lost
+with no warning.
+
 | Option | What it takes |
 |-|-|
 | `--latitude`, `--longitude` | The hive's location in degrees. South and west are negative |
@@ -84,6 +87,7 @@ test of a cell that spans lines:
 - Otherwise, the file is refused if the cell starts and ends with a comma or a line break, as ditto
   marks leave it, or if without its quotes it would make two rows. That's two lines that each have one
   cell for each column, or two that each have a time, or an angle and a duration, in their columns.
+  In a row that has one cell for each column, values after the closing quote don't count.
 
 If a true remark is refused, take out its commas or its line breaks.
 
@@ -172,7 +176,8 @@ else's file to a file, since a name's control characters could act on your termi
 
 If a dance's runs, apart from a smaller number of reversed ones, are all less than 45° from their
 own circular mean, they're all accepted. A still wider dance can be pulled to one side: angles of
--40, 40, -40, 40, -40 give the bearing for -40, with two outliers.
+-40, 40, -40, 40, -40 give the bearing for -40, with two outliers. Strays can also pull a wide dance
+aside, with no note: adding -70 and -80 to angles of 30, -30, 30, -30, 30 turns the bearing by 60°.
 
 Only their numbers tell return runs from waggle runs. If the tracker reports more return runs than
 waggle runs for a dance, its bearing will be 180° out.
@@ -255,7 +260,8 @@ Only tested:
 - Writing the exports. On generated files they're read back, and agree with each other and with the
   table on every run, verdict and figure. A CSV reader and a JSON reader get generated names back.
 - That joined files of readable runs give the runs that each gives alone, or are refused, and that
-  they aren't refused if each ends with a line break. It's tried on generated files.
+  they aren't refused if each ends with a line break and no heading holds a time. It's tried on
+  generated files.
 - That a clear dance gets a heading, and the right one, and that a toss-up is `undecided`. The
   arithmetic of a circular mean, and of the angle between two directions.
 - That runs less than 45° from their own mean are all accepted, among fewer reversed ones. That

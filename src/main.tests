@@ -586,6 +586,15 @@ test "a dance that swings widely from side to side keeps the runs of both sides"
   })
 }
 
+test "two strays turn README.md's wide dance by 60°, with no note" with scenarios {
+  wide = header + [30, -30, 30, -30, 30].map(angle => "a,{noon},{angle},1\n").join("")
+  with_tool(() => {
+    expect run_command(greenwich, input: wide).stdout.contains("\na      187° S ")
+    pulled = run_command(greenwich, input: "{wide}a,{noon},-70,1\na,{noon},-80,1\n").stdout
+    expect pulled.contains("\na      127° SE ") and not pulled.contains("Notes")
+  })
+}
+
 test "a bearing that leads its opposite by one run gets a note" with scenarios {
   input = """
     {header}a,2026-06-13T12:00:00Z,0,1
