@@ -1,11 +1,8 @@
 # Notes
 
-## Open questions about the spec
-None. The owner has settled the eight that were here, and their answers are under the other rules. The
-questions in REVIEWS.md are settled too.
-
 ## Rules that must always hold
-1. Every run in my file appears exactly once: with its dance, or in the rejected list with a reason.
+1. Every format shows each run in my file exactly once: with its dance, or as rejected, with a
+   reason. The formats agree on every verdict and figure.
 2. A dance has a bearing if it has three or more accepted runs, and never if it has fewer.
 3. A printed bearing is a whole number from 0 to 359, with the nearest of sixteen compass points.
 4. A run straight up the comb points to where the sun was when that run was filmed, and a run to the
@@ -13,26 +10,25 @@ questions in REVIEWS.md are settled too.
 5. A return run or an outlier is never averaged in, to the bearing or to the distance.
 6. I'm never sent the wrong way by a toss-up between two directions, or by the order of my rows.
 7. I'm never given a negative distance, or one from outside my calibration without being told.
-8. Files that can each be read give the same dances and figures when I put one's lines after the
-   other's, whatever the order of their columns, so long as they share no dance name.
+8. When I join files that can each be read, by putting one's lines after the other's, they give the
+   dances and figures that they give alone, whatever the order of their columns, so long as they
+   share no dance name. If their runs are all readable, then however the files end, I get every run
+   as its own file gives it, or a refusal. It's never a refusal if each file ends with a line break,
+   and no heading holds a time.
 9. If a dance's runs, apart from a smaller number of reversed ones, are all less than 45° from their
    own circular mean, they're all accepted.
 10. A dance gets the note on a narrow lead, a long pause or uneven durations exactly when its
     condition is met, in whatever order my rows come.
 11. Wherever on Earth my hive is, a printed goal is within a meter of where its dance's printed
     bearing and distance lead.
-12. Every format shows each of my runs exactly once, and the formats agree on every verdict and figure.
-13. Any CSV or JSON reader can read my export, and gets each dance's name back, whatever characters
+12. Any CSV or JSON reader can read my export, and gets each dance's name back, whatever characters
     it has.
-14. With a declination, each bearing that I'm shown is the one to set on my compass, and the output
+13. With a declination, each bearing that I'm shown is the one to set on my compass, and the output
     says that it's magnetic, even if the declination is 0.
-15. A declination changes no verdict, spread, duration, distance or note.
-16. When I join files that can each be read, and whose runs are all readable, I get every run as its
-    own file gives it, or a refusal. It's never a refusal if each file ends with a line break, and no
-    heading holds a time.
-17. Wherever two ditto marks fall, in rows that have a cell for each column, every row is listed,
+14. A declination changes no verdict, spread, duration, distance or note.
+15. Wherever two ditto marks fall, in rows that have a cell for each column, every row is listed,
     measured or not, or the file is refused.
-18. A remark of several lines of plain words, with no commas, in a row that has a cell for each
+16. A remark of several lines of plain words, with no commas, in a row that has a cell for each
     column, changes nothing but line numbers, whatever the columns beside it hold.
 
 ## Other rules that a user would notice
@@ -61,18 +57,16 @@ questions in REVIEWS.md are settled too.
 - Durations are compared with three times their median as decimals, to 15 or more digits.
 - If an option is given twice, the last one counts.
 - Dances are listed in the order that they first appear, and rejected runs in order of line.
-- A dance with one or two accepted runs still gets a duration and a distance.
 - A mean duration is taken to 15 significant digits, so that one which falls on an end of the
   calibration counts as inside it. The distance comes from that, and not from the printed duration.
 - A calibration's points may come in any order, but a longer duration must mean a longer distance.
   Where extending it gives less than 0 m, the dance has a note and no distance.
-- A dance gets a note, and keeps its bearing, if an accepted run was filmed with the sun down or
-  more than 85° high, or if half or more of its readable runs were rejected.
-- A goal is worked out from the printed bearing and distance, and not from the figures before they
-  were rounded. So 100,000.4 m has a goal, and 100,000.5 m has none.
-- With a declination, a goal is where the printed magnetic bearing leads by compass, as rule 11
-  needs. So a declination with decimals can move a goal to one side, by under a degree as seen from
-  the hive. A whole number of degrees leaves it where it was.
+- A dance with a bearing gets the note `weak bearing` if half or more of its readable runs were
+  rejected.
+- Two clusters of runs can be one dance, since bees alternate from side to side. Three runs at 0° and
+  three at 80° give 40°, with a spread of 40° and no note.
+- A camera that looks at the comb from above or from one side isn't corrected for.
+- A declination of a whole number of degrees leaves each goal where it was.
 - A declination is written as the other angles are, so `+3` and `1e1` are numbers, and `3E` isn't.
 - A goal's latitude and longitude have exactly five decimals, and zero has no minus sign. A
   longitude that rounds to 180 is printed as -180.
@@ -83,20 +77,3 @@ questions in REVIEWS.md are settled too.
   quotes are doubled. Rows end with a line feed.
 - An export has no summary line. For a file with no runs, it's just the header, or a collection's
   first and last lines.
-
-### Settled by the owner
-- **The tilt's sign.** The tilt is the angle that the tracker would give to a run straight up the
-  comb, and it's subtracted from every run. A camera that looks at the comb from above or from one
-  side isn't corrected for.
-- **The 45° limit.** An outlier is more than 45° from both the dance's bearing and its opposite.
-- **Ties.** If as many runs go one way as the other, all are rejected, and there's no bearing.
-- **Two clusters.** They can be one dance, since bees alternate from side to side. Three runs at 0°
-  and three at 80° give 40°, with a spread of 40° and no note.
-- **The calibration's form.** It's two or more points, each a duration and a distance, joined by
-  straight lines.
-- **A narrow lead.** A bearing with just one more accepted run than reversed runs stands, with
-  a note.
-- **One name for two dances.** A name is always one dance. It gets a note if its readable runs have a
-  pause of more than 120 seconds.
-- **An odd duration.** No run is rejected for its duration. A dance gets a note if its longest
-  accepted run is more than three times their median.
