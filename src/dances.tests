@@ -1,15 +1,12 @@
 import random
-
-// On this day the equation of time is nearly 0, so at noon the sun is due south of Greenwich.
-const noon = Moment.from_seconds(1_781_352_000)  // 2026-06-13T12:00:00Z
-const greenwich = Setup { hive: sun.Location { latitude: 51.5, longitude: 0.0 }, tilt: 0.0 }
+import ./fixtures { greenwich, noon_moment }
 
 fn run_of(
   line: Int,
   dance: Str,
   angle: Angle,
   duration: Seconds = 1.0,
-  filmed: Moment = noon,
+  filmed: Moment = noon_moment,
 ) -> Run {
   Run { line, dance, reading: :measured(Measurement { filmed, angle, duration }) }
 }
@@ -41,9 +38,9 @@ test "a run along the plumb line points to the sun, however the camera is tilted
 test "each run is turned by the sun at its own time" {
   // Three hours from noon, the sun is 68° from south.
   input = [
-    run_of(1, "a", 68.0, filmed: noon - 3h),
+    run_of(1, "a", 68.0, filmed: noon_moment - 3h),
     run_of(2, "a", 0.0),
-    run_of(3, "a", -68.0, filmed: noon + 3h),
+    run_of(3, "a", -68.0, filmed: noon_moment + 3h),
   ]
 
   course = decode(input, greenwich).dances[0].course(none) else panic("all three are accepted")
@@ -62,8 +59,8 @@ test "rejected runs count toward neither the bearing nor the duration" {
   decoded = decode(input, greenwich)
   expect decoded.dances[0].bearing() == 210 and decoded.dances[0].mean_duration() == 3.0
   expect decoded.rejected.map(run => (run.line, run.dance)) == [(1, "a"), (4, "a")]
-  expect decoded.rejected[0].reason is :reversed(run) and run.shown() == (noon, 35, 9.0)
-  expect decoded.rejected[1].reason is :outlier(run) and run.shown() == (noon, 295, 9.0)
+  expect decoded.rejected[0].reason is :reversed(run) and run.shown() == (noon_moment, 35, 9.0)
+  expect decoded.rejected[1].reason is :outlier(run) and run.shown() == (noon_moment, 295, 9.0)
 }
 
 test "return runs that lean to one side don't bring a stray run in" {

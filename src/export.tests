@@ -3,14 +3,9 @@ import csv
 import json
 import unicode
 import ./compass { Bearing }
-import ./dances { Setup }
+import ./fixtures { greenwich, header, noon }
 import ./runs
 import ./samples { Filming, Sample, rows_under }
-import ./sun
-
-const noon = "2026-06-13T12:00:00Z"
-const header = "dance,time,angle,duration\n"
-const greenwich = Setup { hive: sun.Location { latitude: 51.5, longitude: 0.0 }, tilt: 0.0 }
 
 fn decode(rows: Str) -> Decoded { dances.decode(runs.parse(header + rows), greenwich) }
 

@@ -1,12 +1,8 @@
 // These tests run the real main on a simulated machine.
 import time
 import server/scenarios { CommandResult, run_command, start_command }
+import ./fixtures { at_greenwich, header, noon }
 import ./sun_model { UnixSeconds, psa_position }
-
-// At this place and time the sun is due south.
-const greenwich = "--latitude 51.5 --longitude 0"
-const noon = "2026-06-13T12:00:00Z"
-const header = "dance,time,angle,duration\n"
 
 const sample = """
   {header}a,{noon},20,1.0
@@ -53,10 +49,10 @@ fn refusal(message: Str) -> CommandResult {
 
 test "decodes a file or standard input" with scenarios {
   with_tool(() => {
-    expect run_command("runs.csv {greenwich}") == CommandResult { stdout: sample_report }
-    expect run_command(greenwich, input: sample) == CommandResult { stdout: sample_report }
-    expect run_command("- {greenwich}", input: sample) == CommandResult { stdout: sample_report }
-    expect run_command(greenwich, input: header).stdout
+    expect run_command("runs.csv {at_greenwich}") == CommandResult { stdout: sample_report }
+    expect run_command(at_greenwich, input: sample) == CommandResult { stdout: sample_report }
+    expect run_command("- {at_greenwich}", input: sample) == CommandResult { stdout: sample_report }
+    expect run_command(at_greenwich, input: header).stdout
       == "0 runs in 0 dances: 0 accepted, 0 rejected\n"
   })
 }
@@ -80,8 +76,8 @@ test "README.md's example prints what it says" with scenarios {
 
 test "the tilt and the location turn the bearing" with scenarios {
   with_tool(() => {
-    expect run_command("runs.csv {greenwich} --tilt -15").stdout.contains("a      225° SW ")
-    expect run_command("runs.csv {greenwich} --tilt 210.3").stdout.contains("a      0° N ")
+    expect run_command("runs.csv {at_greenwich} --tilt -15").stdout.contains("a      225° SW ")
+    expect run_command("runs.csv {at_greenwich} --tilt 210.3").stdout.contains("a      0° N ")
     expect run_command("runs.csv --latitude -30 --longitude 0").stdout.contains("a      30° NNE ")
 
     // It's 9 in the morning there, and the sun is at 112°.
@@ -125,11 +121,11 @@ test "a bee that steers by another algorithm's sun is decoded, at any place, tim
 
 test "a calibration gives distances, and says when it's been stretched" with scenarios {
   with_tool(() => {
-    output = run_command("runs.csv {greenwich} --calibration 1=500,2=1500").stdout
+    output = run_command("runs.csv {at_greenwich} --calibration 1=500,2=1500").stdout
     expect output.contains("1.20 s     700 m") and output.contains("3.25 s   ~2750 m")
     expect output.contains("b      rough distance") and not output.contains("a      rough")
 
-    too_short = run_command("runs.csv {greenwich} --calibration 3=500,4=1500").stdout
+    too_short = run_command("runs.csv {at_greenwich} --calibration 3=500,4=1500").stdout
     expect too_short.contains("1.20 s         -") and too_short.contains("a      no distance")
   })
 }
@@ -140,7 +136,7 @@ test "a mean duration that's on an end of the calibration is inside it" with sce
     each(("0.4=100,2.2=1700", "100 m"), ("0.4=0,2=1000", "0 m"), ("0.1=50,0.4=300", "300 m"))
   input = header + durations.words().map(duration => "a,{noon},0,{duration}\n").join("")
   with_tool(() => {
-    output = run_command("{greenwich} --calibration {points}", input).stdout
+    output = run_command("{at_greenwich} --calibration {points}", input).stdout
     expect output.contains("0.40 s  {distance.pad_start(8)}")
     if durations == "0.1 0.1 1" {
       expect output.contains(
@@ -154,11 +150,11 @@ test "a mean duration that's on an end of the calibration is inside it" with sce
 
 test "a bearing that only half of the runs support is called weak" with scenarios {
   with_tool(() => {
-    output = run_command(greenwich, input: "{sample}\na,{noon},205,1").stdout
+    output = run_command(at_greenwich, input: "{sample}\na,{noon},205,1").stdout
     expect output.contains("a      210° SSW ") and output.contains("a      weak bearing")
 
     // A run that can't be read doesn't disagree.
-    with_unreadable = run_command(greenwich, input: "{sample}\na,{noon},NaN,1").stdout
+    with_unreadable = run_command(at_greenwich, input: "{sample}\na,{noon},NaN,1").stdout
     expect with_unreadable.contains("a      210° SSW ") and not with_unreadable.contains("weak")
   })
 }
@@ -193,10 +189,10 @@ test "the notes about the sun begin at their limits" with scenarios {
 test "one run in the dark gets a note if it's accepted, and not if it's rejected" with scenarios {
   input = header + "a,{noon},0,1\n".repeat(3) + "a,2026-06-13T00:00:00Z"
   with_tool(() => {
-    accepted = run_command(greenwich, input: "{input},180,1").stdout
+    accepted = run_command(at_greenwich, input: "{input},180,1").stdout
     expect accepted.contains("4 accepted") and accepted.contains("the sun was down")
 
-    rejected = run_command(greenwich, input: "{input},0,1").stdout
+    rejected = run_command(at_greenwich, input: "{input},0,1").stdout
     expect rejected.contains("3 accepted")
     expect rejected.contains(
       "dance  note\na      long pause: these runs may be from more than one dance\n\n"
@@ -224,14 +220,14 @@ test "unreadable runs are listed, and the exit code says so" with scenarios {
     """
 
   with_tool(() => {
-    expect run_command(greenwich, input: "{header}a,{noon},NaN,1\nb,{noon}\n")
+    expect run_command(at_greenwich, input: "{header}a,{noon},NaN,1\nb,{noon}\n")
       == CommandResult { exit_code: 1, stdout, stderr: "waggle: 2 runs couldn't be read\n" }
   })
 }
 
 test "a dance's name can't break its row" with scenarios {
   with_tool(() => {
-    output = run_command(greenwich, input: "{header}\"a\n\u{1b}b\",{noon},0,1\n").stdout
+    output = run_command(at_greenwich, input: "{header}\"a\n\u{1b}b\",{noon},0,1\n").stdout
     expect output.contains("\na\u{fffd}\u{fffd}b   -")
   })
 }
@@ -241,7 +237,7 @@ test "a space that can't be seen, or the way an accent was typed, doesn't split 
   name = each("\u{e9}\u{a0}", "\u{3000}\u{e9}", "e\u{301}")
   input = header + "\u{e9},{noon},0,1\n".repeat(2) + "{name},{noon},0,1"
   with_tool(() => {
-    output = run_command(greenwich, input).stdout
+    output = run_command(at_greenwich, input).stdout
     expect output.contains("\n\u{e9}      180° S ") and output.contains("3 runs in 1 dance:")
   })
 }
@@ -249,7 +245,7 @@ test "a space that can't be seen, or the way an accent was typed, doesn't split 
 test "a row whose name is blank makes no dance" with scenarios {
   name = each("\u{a0}", "\u{200b}", "\u{feff}")
   with_tool(() => {
-    expect run_command(greenwich, input: "{header}{name},{noon},0,1").stdout.ends_with(
+    expect run_command(at_greenwich, input: "{header}{name},{noon},0,1").stdout.ends_with(
       "-      unreadable: the dance has no name\n\n1 run in 0 dances: 0 accepted, 1 rejected\n"
     )
   })
@@ -257,16 +253,16 @@ test "a row whose name is blank makes no dance" with scenarios {
 
 test "input that isn't a table of runs is refused" with scenarios {
   with_tool(() => {
-    expect run_command("x {greenwich}") == refusal("\"x\": no such file or folder")
-    expect run_command(greenwich, input: "dance,angle\n")
+    expect run_command("x {at_greenwich}") == refusal("\"x\": no such file or folder")
+    expect run_command(at_greenwich, input: "dance,angle\n")
       == refusal("the header has no column called time, on line 1")
-    expect run_command(greenwich, input: "dance,dance\n")
+    expect run_command(at_greenwich, input: "dance,dance\n")
       == refusal("the header has more than one column called dance, on line 1")
-    expect run_command(greenwich, input: "{header}\"a")
+    expect run_command(at_greenwich, input: "{header}\"a")
       == refusal("a quote isn't closed, on line 2")
 
     scenarios.write_file("latin1.csv", [u8(0xe9)])
-    expect run_command("latin1.csv {greenwich}") == refusal("the input isn't UTF-8 text")
+    expect run_command("latin1.csv {at_greenwich}") == refusal("the input isn't UTF-8 text")
   })
 }
 
@@ -278,7 +274,7 @@ test "a pair of stray quotes can't hide runs" with scenarios {
     a,{noon},40,1,"
     """
 
-  with_tool(() => { expect run_command(greenwich, input) == stray_quote_on(3) })
+  with_tool(() => { expect run_command(at_greenwich, input) == stray_quote_on(3) })
 }
 
 fn stray_quote_on(line: Int) -> CommandResult {
@@ -303,8 +299,8 @@ test "two ditto marks can't hide a run beside a quoted comma" with scenarios {
     """
 
   with_tool(() => {
-    expect run_command(greenwich, input: remark_last) == stray_quote_on(2)
-    expect run_command(greenwich, input: remark_first) == stray_quote_on(2)
+    expect run_command(at_greenwich, input: remark_last) == stray_quote_on(2)
+    expect run_command(at_greenwich, input: remark_first) == stray_quote_on(2)
   })
 }
 
@@ -317,7 +313,7 @@ test "quoting that breaks on a later line is refused with its row's line too" wi
     """
 
   with_tool(() => {
-    expect run_command(greenwich, input) == refusal(
+    expect run_command(at_greenwich, input) == refusal(
       "in the row that starts on line 3, there's text after a cell's closing quote, on line 4"
         + " (a quote inside a quoted cell has to be doubled)"
     )
@@ -341,9 +337,10 @@ test "two ditto marks can't hide a row, if one or both weren't measured" with sc
     """
 
   with_tool(() => {
-    expect run_command(greenwich, input: first_unmeasured) == stray_quote_on(3)
-    expect run_command("{greenwich} --format runs", input: second_unmeasured) == stray_quote_on(4)
-    expect run_command(greenwich, input: "{start}a,,,,\"\na,,,,\"\n") == stray_quote_on(3)
+    expect run_command(at_greenwich, input: first_unmeasured) == stray_quote_on(3)
+    expect run_command("{at_greenwich} --format runs", input: second_unmeasured)
+      == stray_quote_on(4)
+    expect run_command(at_greenwich, input: "{start}a,,,,\"\na,,,,\"\n") == stray_quote_on(3)
   })
 }
 
@@ -373,7 +370,7 @@ test "a remark of two lines is read, with numbers or a time after it" with scena
     """
 
   with_tool(() => {
-    expect run_command(greenwich, input) == CommandResult { stdout }
+    expect run_command(at_greenwich, input) == CommandResult { stdout }
   })
 }
 
@@ -400,7 +397,7 @@ test "remarks and unmeasured rows aren't taken for headers or stray quotes" with
     """
 
   with_tool(() => {
-    expect run_command("{greenwich} --format runs", input)
+    expect run_command("{at_greenwich} --format runs", input)
       == CommandResult { exit_code: 1, stdout, stderr: "waggle: 2 runs couldn't be read\n" }
   })
 }
@@ -424,13 +421,13 @@ test "a missing or impossible option is refused" with scenarios {
 
 test "a reader that goes away ends the tool with 141" with scenarios {
   with_tool(() => {
-    process = start_command("runs.csv {greenwich}")
+    process = start_command("runs.csv {at_greenwich}")
     process.close_output()
     expect process.wait_for_exit(1m) == 141
   })
 }
 
-const calibrated = "{greenwich} --calibration 0.5=200,4=3700"
+const calibrated = "{at_greenwich} --calibration 0.5=200,4=3700"
 
 test "the rows below a second header are read by its columns" with scenarios {
   input = """
@@ -494,7 +491,7 @@ test "a later header that repeats a name refuses the file" with scenarios {
     """
 
   with_tool(() => {
-    expect run_command(greenwich, input)
+    expect run_command(at_greenwich, input)
       == refusal("the header has more than one column called angle, on line 5")
   })
 }
@@ -522,8 +519,8 @@ test "a run and a header on one line refuse the file" with scenarios {
     """
 
   with_tool(() => {
-    expect run_command(greenwich, input: with_spare_column) == refusal(joined_header)
-    expect run_command(greenwich, input: with_joined_name) == refusal(joined_header)
+    expect run_command(at_greenwich, input: with_spare_column) == refusal(joined_header)
+    expect run_command(at_greenwich, input: with_joined_name) == refusal(joined_header)
   })
 }
 
@@ -540,7 +537,7 @@ test "a misspelled later header refuses the file" with scenarios {
     """
 
   with_tool(() => {
-    expect run_command("{greenwich} --format csv", input)
+    expect run_command("{at_greenwich} --format csv", input)
       == refusal("the header has no column called angle, on line 5")
   })
 }
@@ -582,15 +579,15 @@ test "a dance that swings widely from side to side keeps the runs of both sides"
     """
 
   with_tool(() => {
-    expect run_command(greenwich, input) == CommandResult { stdout }
+    expect run_command(at_greenwich, input) == CommandResult { stdout }
   })
 }
 
 test "two strays turn README.md's wide dance by 60°, with no note" with scenarios {
   wide = header + [30, -30, 30, -30, 30].map(angle => "a,{noon},{angle},1\n").join("")
   with_tool(() => {
-    expect run_command(greenwich, input: wide).stdout.contains("\na      187° S ")
-    pulled = run_command(greenwich, input: "{wide}a,{noon},-70,1\na,{noon},-80,1\n").stdout
+    expect run_command(at_greenwich, input: wide).stdout.contains("\na      187° S ")
+    pulled = run_command(at_greenwich, input: "{wide}a,{noon},-70,1\na,{noon},-80,1\n").stdout
     expect pulled.contains("\na      127° SE ") and not pulled.contains("Notes")
   })
 }
@@ -641,7 +638,7 @@ test "a bearing that leads its opposite by one run gets a note" with scenarios {
     """
 
   with_tool(() => {
-    expect run_command(greenwich, input) == CommandResult { stdout }
+    expect run_command(at_greenwich, input) == CommandResult { stdout }
   })
 }
 
@@ -680,7 +677,7 @@ test "a pause of over two minutes between readable runs gets a note" with scenar
     """
 
   with_tool(() => {
-    expect run_command(greenwich, input) == CommandResult { stdout }
+    expect run_command(at_greenwich, input) == CommandResult { stdout }
   })
 }
 
@@ -696,7 +693,7 @@ test "a pause is measured between the moments of a dance's own readable runs" wi
   )
 
   with_tool(() => {
-    output = run_command(greenwich, input: "{header}a,{noon},0,1\n{rows}").stdout
+    output = run_command(at_greenwich, input: "{header}a,{noon},0,1\n{rows}").stdout
     expect output.contains("a      long pause") == is_noted
   })
 }
@@ -821,13 +818,14 @@ test "the runs format has a row for every run, in order of line" with scenarios 
     `
 
   with_tool(() => {
-    expect run_command("{greenwich} --format runs", input: awkward) == with_four_unreadable(stdout)
+    expect run_command("{at_greenwich} --format runs", input: awkward)
+      == with_four_unreadable(stdout)
   })
 }
 
 test "the table is the default format" with scenarios {
   with_tool(() => {
-    expect run_command("runs.csv {greenwich} --format table")
+    expect run_command("runs.csv {at_greenwich} --format table")
       == CommandResult { stdout: sample_report }
   })
 }
@@ -835,7 +833,7 @@ test "the table is the default format" with scenarios {
 test "an unknown format is refused" with scenarios {
   format = each("json", "RUNS", "run", "")
   with_tool(() => {
-    result = run_command("runs.csv {greenwich} --format={format}")
+    result = run_command("runs.csv {at_greenwich} --format={format}")
     expect result.exit_code == 2 and result.stdout == "" and result.stderr.contains("--format")
   })
 }
@@ -868,7 +866,8 @@ test "csv leaves what's missing empty, and lists runs with no name last" with sc
     `
 
   with_tool(() => {
-    expect run_command("{greenwich} --format csv", input: awkward) == with_four_unreadable(stdout)
+    expect run_command("{at_greenwich} --format csv", input: awkward)
+      == with_four_unreadable(stdout)
   })
 }
 
@@ -963,7 +962,7 @@ test "geojson has null or an empty array for what's missing" with scenarios {
 
     `
 
-  options = "{greenwich} --calibration 0.5=200,1=600 --format geojson"
+  options = "{at_greenwich} --calibration 0.5=200,1=600 --format geojson"
   with_tool(() => {
     expect run_command(options, input: awkward) == with_four_unreadable(stdout)
   })
@@ -977,7 +976,7 @@ test "geojson is refused without a calibration" with scenarios {
     """
 
   with_tool(() => {
-    result = run_command("{greenwich} --format geojson", input)
+    result = run_command("{at_greenwich} --format geojson", input)
     expect result.exit_code == 2 and result.stdout == ""
     expect result.stderr.contains("--format geojson needs --calibration")
   })
@@ -1019,7 +1018,7 @@ test "an east declination is taken off the bearings of dances and of rejected ru
 
     """
 
-  options = "{greenwich} --declination 12 --calibration 0.4=100,1.3=800,2.2=1700"
+  options = "{at_greenwich} --declination 12 --calibration 0.4=100,1.3=800,2.2=1700"
   with_tool(() => {
     expect run_command(options, input) == CommandResult { stdout }
   })
@@ -1077,7 +1076,7 @@ test "a declination of 0 still says that the bearings are magnetic" with scenari
 
     """
 
-  options = "{greenwich} --declination 0"
+  options = "{at_greenwich} --declination 0"
   with_tool(() => {
     expect run_command(options, input) == CommandResult { stdout }
   })
@@ -1086,7 +1085,7 @@ test "a declination of 0 still says that the bearings are magnetic" with scenari
 test "a declination can be at either limit" with scenarios {
   declination = each("180", "-180", "+180.0", "1.8e2")
   with_tool(() => {
-    output = run_command("runs.csv {greenwich} --declination {declination}").stdout
+    output = run_command("runs.csv {at_greenwich} --declination {declination}").stdout
     expect output.contains("a      30° NNE ")
   })
 }
@@ -1094,7 +1093,7 @@ test "a declination can be at either limit" with scenarios {
 test "a declination that isn't a number from -180 to 180 is refused" with scenarios {
   value = each(" 180.5", " 3E", " -180.001", " NaN", " inf", " -inf", " 2,7", " 3°", "=", "")
   with_tool(() => {
-    result = run_command("{greenwich} --declination{value}", input: "{header}a,{noon},0,1\n")
+    result = run_command("{at_greenwich} --declination{value}", input: "{header}a,{noon},0,1\n")
     expect result.exit_code == 2 and result.stdout == "" and result.stderr.contains("--declination")
   })
 }
@@ -1112,7 +1111,7 @@ test "csv has a magnetic_bearing, with the declination taken off before rounding
 
     """
 
-  options = "{greenwich} --declination 2.7 --format csv"
+  options = "{at_greenwich} --declination 2.7 --format csv"
   with_tool(() => {
     expect run_command(options, input) == CommandResult { stdout }
   })
@@ -1137,7 +1136,7 @@ test "runs has a magnetic_bearing for every readable run" with scenarios {
 
     """
 
-  options = "{greenwich} --declination 2.7 --format runs"
+  options = "{at_greenwich} --declination 2.7 --format runs"
   with_tool(() => {
     expect run_command(options, input)
       == CommandResult { exit_code: 1, stdout, stderr: "waggle: 1 run couldn't be read\n" }
@@ -1158,7 +1157,7 @@ test "geojson has a magnetic_bearing" with scenarios {
 
     `
 
-  options = "{greenwich} --declination -22 --calibration 1=500,2=1500 --format geojson"
+  options = "{at_greenwich} --declination -22 --calibration 1=500,2=1500 --format geojson"
   with_tool(() => {
     expect run_command(options, input) == CommandResult { stdout }
   })
@@ -1172,7 +1171,7 @@ test "a goal is where the printed magnetic bearing leads" with scenarios {
     ("2.7", "148,SSE,0,1.00,1000,false,51.49216,0.00707"),
   )
 
-  options = "{greenwich} --calibration 0=0,2=2000 --declination {declination} --format csv"
+  options = "{at_greenwich} --calibration 0=0,2=2000 --declination {declination} --format csv"
   with_tool(() => {
     output = run_command(options, input: header + "a,{noon},-29.55,1\n".repeat(3)).stdout
     expect output.lines()[1] == "a,{noon},{figures},3,2 3 4,,"

@@ -2,13 +2,9 @@
 import random
 import tasks
 import ./dances { Setup }
+import ./fixtures { greenwich, header, noon }
 import ./runs
 import ./samples { Filming, Sample, rows_under }
-import ./sun
-
-const noon = "2026-06-13T12:00:00Z"
-const header = "dance,time,angle,duration\n"
-const greenwich = Setup { hive: sun.Location { latitude: 51.5, longitude: 0.0 }, tilt: 0.0 }
 
 fn report_on(text: Str, setup: Setup) -> Text {
   render(dances.decode(runs.parse(text), setup), Calibration.read("0=0,1=1000"), none)

@@ -1,28 +1,26 @@
 import random
-
-const header = "dance,time,angle,duration\n"
-const midsummer_noon = Moment.from_seconds(1_782_043_200)  // 2026-06-21T12:00:00Z
+import ./fixtures { header, noon, noon_moment }
 
 fn reading_of(row: Str) -> Reading { parse("{header}{row}")[0].reading }
 
 fn measured(angle: Angle, duration: Seconds) -> Reading {
-  :measured(Measurement { filmed: midsummer_noon, angle, duration })
+  :measured(Measurement { filmed: noon_moment, angle, duration })
 }
 
 test "a row becomes a run" {
-  expect parse("{header}a,2026-06-21T12:00:00Z,-40.5,1.25\n")
+  expect parse("{header}a,{noon},-40.5,1.25\n")
     == [Run { line: 2, dance: "a", reading: measured(-40.5, 1.25) }]
 }
 
 test "columns are found by name, as a spreadsheet saves them" {
   text =
-    "\u{feff}Duration, Angle ,bee,TIME,dance\r\n2, 10 ,7, 2026-06-21 14:00:00+02:00,\"a, b\"\r\n"
+    "\u{feff}Duration, Angle ,bee,TIME,dance\r\n2, 10 ,7, 2026-06-13 14:00:00+02:00,\"a, b\"\r\n"
   expect parse(text) == [Run { line: 2, dance: "a, b", reading: measured(10.0, 2.0) }]
 }
 
 test "any kind of space around a heading or a value is dropped" {
   space = each("\t", "\u{a0}", "\u{202f}", "\u{3000}")
-  text = "{header}a,2026-06-21T12:00:00Z,10,2".replace(",", "{space},{space}") + space
+  text = "{header}a,{noon},10,2".replace(",", "{space},{space}") + space
   expect parse(text) == [Run { line: 2, dance: "a", reading: measured(10.0, 2.0) }]
 }
 
@@ -31,24 +29,24 @@ test "empty rows aren't runs, but they count as lines" {
 }
 
 test "a time needs its offset, since a guess would move the sun" {
-  timestamp = each("2026-06-21T12:00:00", "12:00:00", "2026-02-30T12:00:00Z", "")
+  timestamp = each("2026-06-13T12:00:00", "12:00:00", "2026-02-30T12:00:00Z", "")
   expect reading_of("a,{timestamp},0,1") == :unreadable(:bad_time)
 }
 
 test "an angle is a number, of at most one turn" {
-  expect reading_of("a,2026-06-21T12:00:00Z,360,1") == measured(360.0, 1.0)
-  expect reading_of("a,2026-06-21T12:00:00Z,-360,1") == measured(-360.0, 1.0)
+  expect reading_of("a,{noon},360,1") == measured(360.0, 1.0)
+  expect reading_of("a,{noon},-360,1") == measured(-360.0, 1.0)
   angle = each("", "NaN", "inf", "1e999", "-999", "360.1", "up")
-  expect reading_of("a,2026-06-21T12:00:00Z,{angle},1") == :unreadable(:bad_angle)
+  expect reading_of("a,{noon},{angle},1") == :unreadable(:bad_angle)
 }
 
 test "a duration is a number above 0" {
   duration = each("", "NaN", "inf", "0", "-1", "1s")
-  expect reading_of("a,2026-06-21T12:00:00Z,0,{duration}") == :unreadable(:bad_duration)
+  expect reading_of("a,{noon},0,{duration}") == :unreadable(:bad_duration)
 }
 
 test "a row without a trustworthy name belongs to no dance" {
-  expect parse("{header} ,2026-06-21T12:00:00Z,0,1\na,2026-06-21T12:00:00Z,0,1,5\na,0") == [
+  expect parse("{header} ,{noon},0,1\na,{noon},0,1,5\na,0") == [
     Run { line: 2, dance: "", reading: :unreadable(:no_dance) },
     Run { line: 3, dance: "", reading: :unreadable(:wrong_cell_count) },
     Run { line: 4, dance: "", reading: :unreadable(:wrong_cell_count) },
@@ -76,19 +74,17 @@ test "two ditto marks can't hide rows that are short, or that have nothing else 
 }
 
 test "a name that can't be told from a swallowed row is refused too" {
-  expect parse("{header}\",,,\na\",2026-06-21T12:00:00Z,0,1") fails StrayQuoteError { line: 2 }
+  expect parse("{header}\",,,\na\",{noon},0,1") fails StrayQuoteError { line: 2 }
 }
 
 test "a stray quote in the header can't take in the first run" {
-  expect parse(
-    "dance,time,angle,duration,\"\n\",2026-06-21T12:00:00Z,0,1,x"
-  ) fails StrayQuoteError { line: 1 }
+  expect parse("dance,time,angle,duration,\"\n\",{noon},0,1,x") fails StrayQuoteError { line: 1 }
 }
 
 test "a stray quote in a later header can't take in the run above or below it" {
   rows = each(
-    "\",2026-06-21T12:00:00Z,0,1\n\",duration,angle,time,dance",
-    "duration,angle,time,dance,\"\n1,0,2026-06-21T12:00:00Z,a,\"",
+    "\",{noon},0,1\n\",duration,angle,time,dance",
+    "duration,angle,time,dance,\"\n1,0,{noon},a,\"",
   )
 
   expect parse("{header}{rows}") fails StrayQuoteError { line: 2 }
@@ -102,28 +98,28 @@ test "a later row is a run if its own cells have fewer than three of the names" 
     "\"see\ndance,time,duration,angle\nabove\",,,",
   )
 
-  expect parse("{header}{row}\na,2026-06-21T12:00:00Z,10,2").map(run => run.reading)
+  expect parse("{header}{row}\na,{noon},10,2").map(run => run.reading)
     == [:unreadable(:bad_time), measured(10.0, 2.0)]
 }
 
 test "a later row with just three of the names refuses the file, unless it's a readable run" {
   row = each("dance,time,angle,angle", "dance,time,angle,seconds", "angle,dance,time")
   expect parse("{header}{row}") fails HeaderError { line: 2, problem: :missing_column("duration") }
-  expect parse("dance,time,angle,duration,x,y\ndance,2026-06-21T12:00:00Z,10,2,time,angle")
+  expect parse("dance,time,angle,duration,x,y\ndance,{noon},10,2,time,angle")
     == [Run { line: 2, dance: "dance", reading: measured(10.0, 2.0) }]
 }
 
 test "a header can't share a line with a run, an empty row or another header" {
   rows = each(
-    "dance,angle,duration,time\na,0,1,2026-06-21T12:00:00.5+02:00bee,dance,time,angle,duration",
-    "{header}a,2026-06-21T12:00:00Z,0,\"1\"\"Dance\",time,angle,duration",
-    "{header}a,2026-06-21T12:00:00Z,NA,1bee,dance,time,angle,duration",
-    "{header},,,{header}\na,2026-06-21T12:00:00Z,0,1",
-    "{header},,\u{feff}{header}a,2026-06-21T12:00:00Z,0,1",
+    "dance,angle,duration,time\na,0,1,2026-06-13T12:00:00.5+02:00bee,dance,time,angle,duration",
+    "{header}a,{noon},0,\"1\"\"Dance\",time,angle,duration",
+    "{header}a,{noon},NA,1bee,dance,time,angle,duration",
+    "{header},,,{header}\na,{noon},0,1",
+    "{header},,\u{feff}{header}a,{noon},0,1",
   )
 
   expect parse(rows) fails HeaderError { line: 2, problem: :joined_to_row }
-  expect parse("{header},,{header}a,2026-06-21T12:00:00Z,0,1bee,{header}") fails HeaderError {
+  expect parse("{header},,{header}a,{noon},0,1bee,{header}") fails HeaderError {
     line: 3,
     problem: :joined_to_row,
   }
@@ -132,32 +128,31 @@ test "a header can't share a line with a run, an empty row or another header" {
 }
 
 test "a later header can start with blank headings, and a row below it can be unreadable" {
-  expect parse("{header},{header}0,a,2026-06-21T12:00:00Z,10,2\na,2026-06-21T12:00:00Z,10,2")
-      .map(run => run.reading)
+  expect parse("{header},{header}0,a,{noon},10,2\na,{noon},10,2").map(run => run.reading)
     == [measured(10.0, 2.0), :unreadable(:wrong_cell_count)]
 }
 
 test "a byte order mark before a header doesn't join the last name in the file above" {
-  above = "time,angle,duration,dance\n2026-06-21T12:00:00Z,0,1,a"
+  above = "time,angle,duration,dance\n{noon},0,1,a"
   below = each("\u{feff}\r\n{header}", "\u{feff}\ndance,time,angle,\"duration\"\u{feff}\n{header}")
   expect parse(above + below) == [Run { line: 2, dance: "a", reading: measured(0.0, 1.0) }]
 }
 
 test "a later header's byte order mark can be on either side of a quote" {
   first = each("\u{feff}\"duration\"", "\u{feff}\u{feff}duration", "\"\u{feff}duration\"")
-  expect parse("{header}{first},angle,time,dance\n2,10,2026-06-21T12:00:00Z,a")
+  expect parse("{header}{first},angle,time,dance\n2,10,{noon},a")
     == [Run { line: 3, dance: "a", reading: measured(10.0, 2.0) }]
 }
 
 test "a byte order mark before a run is an ordinary character" {
-  expect parse("{header}\u{feff}a,2026-06-21T12:00:00Z,0,1")[0].dance == "\u{feff}a"
+  expect parse("{header}\u{feff}a,{noon},0,1")[0].dance == "\u{feff}a"
   expect parse("{header}\u{feff}\"a\",,,") fails csv.ParseError { line: 2, kind: :bare_quote }
 }
 
 // The columns can come in any order, so each cell is drawn by its heading.
 table Column | heading: Str | cell: Str {
   dance      | "dance"      | "a"
-  time       | "time"       | "2026-06-21T12:00:00Z"
+  time       | "time"       | noon
   angle      | "angle"      | "10"
   duration   | "duration"   | "1.5"
   remark     | "remark"     | "pollen"
@@ -207,7 +202,7 @@ test "a remark can run over several lines, in any column" (seed: u64) {
   columns = shuffled_columns(seed)
   var rows = table_of(columns, 2)
   remark = columns.find(:remark) else panic("every column is there")
-  rows[1][remark] = "\"pollen, red,\nthen, at 12:05, 3, more, bees,\n2026-06-21\""
+  rows[1][remark] = "\"pollen, red,\nthen, at 12:05, 3, more, bees,\n2026-06-13\""
   expect parse(text_of(rows)) == [
     Run { line: 2, dance: "a", reading: measured(10.0, 1.5) },
     Run { line: 5, dance: "a", reading: measured(10.0, 1.5) },
