@@ -1,4 +1,5 @@
-// These tests run the real main on a simulated machine.
+// These tests run the real main on a simulated machine. They cover its options and its streams, and
+// those in end_to_end/ cover the rest, with a file for each subject.
 import server/scenarios { CommandResult, run_command, start_command }
 import ./fixtures { at_greenwich, header, noon }
 
@@ -61,18 +62,19 @@ test "decodes a file or standard input" with scenarios {
   })
 }
 
-const readme: Str = embed "../README.md"
-
-// Returns what README.md has between two texts, without the indentation of its code blocks.
-fn readme_between(start: Str, end: Str) -> Text {
-  rest = readme.cut_text(start).1 else panic("README.md has its example")
-  "\n{rest.cut_text(end).0}".replace("\n    ", "\n").trim()
+test "the table is the default format" with scenarios {
+  with_tool(() => {
+    expect run_command("runs.csv {at_greenwich} --format table")
+      == CommandResult { stdout: sample_report }
+  })
 }
 
-test "README.md's example prints what it says" with scenarios {
-  arguments = readme_between("tmp/main ", "\nprints\n").replace("\\\n", "").words().list().join(" ")
-  stdout = readme_between("\nprints\n", "\nBearings are") + "\n"
-  with_tool(() => { expect run_command(arguments) == CommandResult { stdout } })
+test "a reader that goes away ends the tool with 141" with scenarios {
+  with_tool(() => {
+    process = start_command("runs.csv {at_greenwich}")
+    process.close_output()
+    expect process.wait_for_exit(1m) == 141
+  })
 }
 
 test "a missing or impossible option is refused" with scenarios {
@@ -92,18 +94,11 @@ test "a missing or impossible option is refused" with scenarios {
   })
 }
 
-test "a reader that goes away ends the tool with 141" with scenarios {
+test "a declination that isn't a number from -180 to 180 is refused" with scenarios {
+  value = each(" 180.5", " 3E", " -180.001", " NaN", " inf", " -inf", " 2,7", " 3°", "=", "")
   with_tool(() => {
-    process = start_command("runs.csv {at_greenwich}")
-    process.close_output()
-    expect process.wait_for_exit(1m) == 141
-  })
-}
-
-test "the table is the default format" with scenarios {
-  with_tool(() => {
-    expect run_command("runs.csv {at_greenwich} --format table")
-      == CommandResult { stdout: sample_report }
+    result = run_command("{at_greenwich} --declination{value}", input: "{header}a,{noon},0,1\n")
+    expect result.exit_code == 2 and result.stdout == "" and result.stderr.contains("--declination")
   })
 }
 
@@ -126,25 +121,5 @@ test "geojson is refused without a calibration" with scenarios {
     result = run_command("{at_greenwich} --format geojson", input)
     expect result.exit_code == 2 and result.stdout == ""
     expect result.stderr.contains("--format geojson needs --calibration")
-  })
-}
-
-test "README.md's commands for a map and its exports print what it says" with scenarios {
-  command = readme_between("## Making a map", " > dances.geojson").trim_prefix("tmp/main ")
-  arguments = command.replace("\\\n", "").words().list().join(" ")
-  with_tool(() => {
-    expect run_command(arguments).stdout.count(`"Point"`) == 2
-    expect run_command("{arguments} --format csv").stdout
-      == readme_between("For the example, that's", "| Column") + "\n"
-    expect run_command("{arguments} --format runs").stdout
-      .starts_with(readme_between("every run, in order of line:", "The bearing is"))
-  })
-}
-
-test "a declination that isn't a number from -180 to 180 is refused" with scenarios {
-  value = each(" 180.5", " 3E", " -180.001", " NaN", " inf", " -inf", " 2,7", " 3°", "=", "")
-  with_tool(() => {
-    result = run_command("{at_greenwich} --declination{value}", input: "{header}a,{noon},0,1\n")
-    expect result.exit_code == 2 and result.stdout == "" and result.stderr.contains("--declination")
   })
 }
