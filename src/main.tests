@@ -94,6 +94,14 @@ test "a missing or impossible option is refused" with scenarios {
   })
 }
 
+test "a calibration whose distances fall is refused" with scenarios {
+  options = "{at_greenwich} --calibration 1=500,2=400"
+  with_tool(() => {
+    result = run_command(options, input: "{header}a,{noon},0,1\n")
+    expect result.exit_code == 2 and result.stdout == "" and result.stderr.contains("--calibration")
+  })
+}
+
 test "a declination that isn't a number from -180 to 180 is refused" with scenarios {
   value = each(" 180.5", " 3E", " -180.001", " NaN", " inf", " -inf", " 2,7", " 3°", "=", "")
   with_tool(() => {

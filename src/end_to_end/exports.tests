@@ -1,6 +1,6 @@
 // What the command prints with --format runs, csv and geojson.
 import server/scenarios { CommandResult, run_command }
-import ../fixtures { at_greenwich }
+import ../fixtures { at_greenwich, header }
 import ../main { example_runs, with_tool }
 
 const wurzburg =
@@ -143,6 +143,31 @@ test "a goal can be on or across the date line" with scenarios {
   })
 }
 
+test "a goal can be across a pole" with scenarios {
+  input = """
+    dance,time,angle,duration
+    over,2026-06-13T12:00:00Z,178,1
+    over,2026-06-13T12:00:02Z,180,1
+    over,2026-06-13T12:00:04Z,-178,1
+    away,2026-06-13T12:00:10Z,-2,1
+    away,2026-06-13T12:00:12Z,0,1
+    away,2026-06-13T12:00:14Z,2,1
+
+    """
+
+  stdout = """
+    dance,start,bearing,point,spread,duration,distance,rough,latitude,longitude,runs,lines,rejected,notes
+    over,2026-06-13T12:00:00Z,30,NNE,2,1.00,1000,false,89.99186,176.47949,3,2 3 4,,
+    away,2026-06-13T12:00:10Z,210,SSW,2,1.00,1000,false,89.99013,2.90320,3,5 6 7,,
+
+    """
+
+  options = "--latitude 89.999 --longitude 30 --calibration 0=0,2=2000"
+  with_tool(() => {
+    expect run_command("{options} --format csv", input) == CommandResult { stdout }
+  })
+}
+
 test "geojson has a feature for each dance, one to a line" with scenarios {
   stdout = `
     {"type":"FeatureCollection","features":[
@@ -173,5 +198,18 @@ test "geojson has null or an empty array for what's missing" with scenarios {
   options = "{at_greenwich} --calibration 0.5=200,1=600 --format geojson"
   with_tool(() => {
     expect run_command(options, input: awkward) == with_four_unreadable(stdout)
+  })
+}
+
+test "geojson has no features for a file with no runs" with scenarios {
+  stdout = `
+    {"type":"FeatureCollection","features":[
+    ]}
+
+    `
+
+  options = "- {at_greenwich} --calibration 1=500,2=1500 --format geojson"
+  with_tool(() => {
+    expect run_command(options, input: header) == CommandResult { stdout }
   })
 }

@@ -25,6 +25,38 @@ test "a sun that's down or overhead gets a note, and the bearing is still given"
   })
 }
 
+test "each dance gets the note for its own sun" with scenarios {
+  input = """
+    dance,time,angle,duration
+    noon,2026-06-13T12:10:00Z,18,1
+    noon,2026-06-13T12:10:02Z,20,1
+    noon,2026-06-13T12:10:04Z,22,1
+    night,2026-06-13T22:00:00Z,-43,2
+    night,2026-06-13T22:00:03Z,-40,2
+    night,2026-06-13T22:00:06Z,-37,2
+
+    """
+
+  stdout = """
+    Dances
+    dance  bearing   spread  duration  distance  runs  lines
+    noon   231° SW       2°    1.00 s         -     3  2 3 4
+    night  287° WNW      2°    2.00 s         -     3  5 6 7
+
+    Notes
+    dance  note
+    noon   the sun was nearly overhead, so its azimuth is unreliable
+    night  the sun was down: check the times' offsets and the hive's location
+
+    6 runs in 2 dances: 6 accepted, 0 rejected
+
+    """
+
+  with_tool(() => {
+    expect run_command("--latitude 27 --longitude 0", input) == CommandResult { stdout }
+  })
+}
+
 // The sun's declination is 23.22° that noon, so these put it about 0.03° to each side of a limit.
 test "the notes about the sun begin at their limits" with scenarios {
   (latitude, is_down, is_overhead) = each(

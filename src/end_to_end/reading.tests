@@ -17,7 +17,45 @@ fn joined_header_on(line: Int) -> CommandResult {
   )
 }
 
+fn text_after_quote(row_start: Int, line: Int) -> CommandResult {
+  refusal(
+    "in the row that starts on line {row_start}, there's text after a cell's closing quote,"
+      + " on line {line} (a quote inside a quoted cell has to be doubled)"
+  )
+}
+
 // Rows and names
+
+test "a file is read as a spreadsheet saves it, and the last of two tilts counts" with scenarios {
+  rows = [
+    "\u{feff} Duration ,Video,ANGLE,Time,Dance",
+    "1.1,v1,26,2027-01-07T09:30:00+11:00,Zo\u{eb}",
+    " 1.2 ,v1, 30 ,2027-01-07T09:30:02+11:00, Zoe\u{308} ",
+    ",,,,",
+    "",
+    "0.5,v1,-148,2027-01-07T09:30:04+11:00,Zo\u{eb}",
+    "1.3,v1,34,2027-01-07T09:30:06+11:00,Zo\u{eb}",
+  ]
+
+  stdout = """
+    Dances
+    dance  bearing  spread  duration  distance  runs  lines
+    Zoë    124° SE      3°    1.20 s     700 m     3  2 3 7
+
+    Rejected runs
+    line  dance  reason
+       6  Zoë    reversed: points 306° NW, opposite to its dance
+
+    4 runs in 1 dance: 3 accepted, 1 rejected
+
+    """
+
+  options = "--latitude -33.9 --longitude 151.2 --calibration 2=1500,0.5=100,1=500"
+  with_tool(() => {
+    scenarios.write_file("sheet.csv", rows.join("\r\n"))
+    expect run_command("sheet.csv --tilt 90 {options} --tilt -4") == CommandResult { stdout }
+  })
+}
 
 test "unreadable runs are listed, and the exit code says so" with scenarios {
   stdout = """
@@ -197,6 +235,20 @@ test "a run and a header on one line refuse the file" with scenarios {
   })
 }
 
+test "an empty row and a header on one line refuse the file" with scenarios {
+  input = """
+    dance,time,angle,duration
+    a,2026-06-13T12:00:00Z,0,1
+    ,,,dance,time,angle,duration
+    b,2026-06-13T12:00:02Z,90,1
+
+    """
+
+  with_tool(() => {
+    expect run_command(at_greenwich, input) == joined_header_on(3)
+  })
+}
+
 // Remarks and stray quotes
 
 test "a remark of two lines is read, with numbers or a time after it" with scenarios {
@@ -254,6 +306,35 @@ test "remarks and unmeasured rows aren't taken for headers or stray quotes" with
   with_tool(() => {
     expect run_command("{at_greenwich} --format runs", input)
       == CommandResult { exit_code: 1, stdout, stderr: "waggle: 2 runs couldn't be read\n" }
+  })
+}
+
+test "a remark or a name with a comma can span lines, and two names don't make a header"
+    with scenarios {
+  input = """
+    dance,time,angle,duration,remark
+    a,2026-06-13T12:00:00Z,10,1,"pollen, red
+    left leg"
+    "hive 1, red
+    frame 2",2026-06-13T12:00:02Z,90,2,
+    dance,time,degrees,seconds,remark
+    a,2026-06-13T12:00:04Z,20,1.5,
+
+    """
+
+  stdout = """
+    line,dance,time,bearing,point,duration,verdict,problem
+    2,a,2026-06-13T12:00:00Z,190,S,1.00,accepted,
+    4,"hive 1, red
+    frame 2",2026-06-13T12:00:02Z,270,W,2.00,accepted,
+    6,dance,,,,,unreadable,the time isn't like 2026-06-21T14:05:09+02:00
+    7,a,2026-06-13T12:00:04Z,200,SSW,1.50,accepted,
+
+    """
+
+  with_tool(() => {
+    expect run_command("{at_greenwich} --format runs", input)
+      == CommandResult { exit_code: 1, stdout, stderr: "waggle: 1 run couldn't be read\n" }
   })
 }
 
@@ -324,9 +405,21 @@ test "quoting that breaks on a later line is refused with its row's line too" wi
     """
 
   with_tool(() => {
-    expect run_command(at_greenwich, input) == refusal(
-      "in the row that starts on line 3, there's text after a cell's closing quote, on line 4"
-        + " (a quote inside a quoted cell has to be doubled)"
-    )
+    expect run_command(at_greenwich, input) == text_after_quote(3, 4)
+  })
+}
+
+test "a quote that's left open above a quoted name is refused with its row's line" with scenarios {
+  input = """
+    dance,time,angle,duration,remark
+    a,2026-06-13T12:00:00Z,0,1,
+    a,2026-06-13T12:00:02Z,0,1,"faint
+    a,2026-06-13T12:00:04Z,0,1,
+    "hive 1, red",2026-06-13T12:00:06Z,90,1,
+
+    """
+
+  with_tool(() => {
+    expect run_command(at_greenwich, input) == text_after_quote(3, 5)
   })
 }
