@@ -1,4 +1,3 @@
-import random
 import ./fixtures { header, noon, noon_moment }
 
 fn reading_of(row: Str) -> Reading { parse("{header}{row}")[0].reading }
@@ -147,116 +146,4 @@ test "a later header's byte order mark can be on either side of a quote" {
 test "a byte order mark before a run is an ordinary character" {
   expect parse("{header}\u{feff}a,{noon},0,1")[0].dance == "\u{feff}a"
   expect parse("{header}\u{feff}\"a\",,,") fails csv.ParseError { line: 2, kind: :bare_quote }
-}
-
-// The columns can come in any order, so each cell is drawn by its heading.
-table Column | heading: Str | cell: Str {
-  dance      | "dance"      | "a"
-  time       | "time"       | noon
-  angle      | "angle"      | "10"
-  duration   | "duration"   | "1.5"
-  remark     | "remark"     | "pollen"
-}
-
-type Slip = before | after | ditto
-data StrayQuote { row: u8, column: u8, slip: Slip }
-type RunCount = Int where 1 <= it <= 4
-
-fn shuffled_columns(seed: u64) -> List<Column> {
-  var columns = Column.all.map(column => column), rng = random.new(seed)
-  rng.shuffle(edit columns)
-  columns
-}
-
-// Returns the header's cells, and then each run's.
-fn table_of(columns: [Column], count: RunCount) -> List<List<Text>> {
-  var rows: List<List<Text>> = [columns.map(column => "{column.heading}")]
-  rows.grow_by(count, columns.map(column => "{column.cell}"))
-  rows
-}
-
-fn text_of(rows: [List<Text>]) -> Text { rows.map(cells => cells.join(",")).join("\n") }
-
-fn StrayQuote.put_in(self, edit cells: List<Text>) {
-  edit cell = cells[Int(@column) % cells.size]
-  cell = match @slip {
-    :before => "\"{cell}"
-    :after => "{cell}\""
-    :ditto => "\""
-  }
-}
-
-test "wherever two stray quotes fall, every run is listed or the file is refused" (
-  seed: u64,
-  count: RunCount,
-  quotes: [StrayQuote; 2],
-) {
-  var rows = table_of(shuffled_columns(seed), count)
-  for quote in quotes { quote.put_in(edit rows[Int(quote.row) % (count + 1)]) }
-
-  found = parse(text_of(rows)) catch _ { return }
-  expect found.map(run => run.line) == List.filled_by(count, index => index + 2)
-}
-
-test "a remark can run over several lines, in any column" (seed: u64) {
-  columns = shuffled_columns(seed)
-  var rows = table_of(columns, 2)
-  remark = columns.find(:remark) else panic("every column is there")
-  rows[1][remark] = "\"pollen, red,\nthen, at 12:05, 3, more, bees,\n2026-06-13\""
-  expect parse(text_of(rows)) == [
-    Run { line: 2, dance: "a", reading: measured(10.0, 1.5) },
-    Run { line: 5, dance: "a", reading: measured(10.0, 1.5) },
-  ]
-}
-
-test "two joined files with a stray quote in a run of each are refused" (
-  seeds: [u64; 2],
-  count: RunCount,
-  quotes: [StrayQuote; 2],
-) {
-  var rows = List<List<Text>>()
-  for index, quote in quotes {
-    var own = table_of(shuffled_columns(seeds[index]), count)
-    quote.put_in(edit own[Int(quote.row) % count + 1])
-    rows.append(own)
-  }
-
-  expect parse(text_of(rows)) fails _
-}
-
-// The ways in which one program's file differs from another's.
-data Export {
-  seed: u64,
-  count: RunCount,
-  has_remarks: Bool,
-  has_byte_order_mark: Bool,
-  has_blank_first_line: Bool,
-  has_capitals: Bool,
-  has_quotes: Bool,
-  has_crlf: Bool,
-}
-
-fn Export.text(self) -> Text {
-  columns = shuffled_columns(@seed).filter(column => @has_remarks or column != :remark)
-  var rows = table_of(columns, @count)
-  if @has_capitals { rows[0] = rows[0].map(cell => " {cell.upper_ascii()} ") }
-  if @has_quotes { rows = rows.map(cells => cells.map(cell => "\"{cell}\"")) }
-
-  var text = text_of(rows) + "\n"
-  if @has_blank_first_line { text.insert(0, "\n") }
-  if @has_byte_order_mark { text.insert(0, "\u{feff}") }
-  if @has_crlf { text.replace("\n", "\r\n") } else { text }
-}
-
-test "joined files give the runs that each gives alone, and the lines run on" (
-  exports: [Export; 3],
-) {
-  var joined = "", expected = List<Run>()
-  for export in exports {
-    lines_above = joined.count("\n")
-    expected.append(parse(export.text()).map(run => Run { ..run, line: lines_above + run.line }))
-    joined.add(export.text())
-  }
-
-  expect parse(joined) == expected
 }

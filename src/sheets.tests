@@ -1,8 +1,9 @@
 // Draws files as trackers and spreadsheets write them, and tests that reading them loses no row.
 import random { Rng }
-import ./runs { HeaderError, Run }
+import ./fixtures { noon, noon_moment }
+import ./runs { HeaderError, Measurement, Run }
 
-const draws_per_seed = 20
+const draws_per_seed = 30
 const column_names: List<Text> = ["dance", "time", "angle", "duration"]
 
 // None of these holds a time.
@@ -27,8 +28,12 @@ fn values_under(heading: Str) -> List<Text> {
 
 fn pick(edit rng: Rng, values: [Text]) -> Text { rng.choice(values) else panic("there are values") }
 
-// The cells are as they're written in the file, with any quotes. The first row is the header.
-data Sheet { headings: List<Text>, rows: List<List<Text>>, line_break: Text }
+data Sheet {
+  headings: List<Text>,    // What each column holds, however the header writes that.
+  rows: List<List<Text>>,  // The header and then the runs, as they're written, with any quotes.
+  line_break: Text,
+  start: Text = "",  // What comes before the header.
+}
 
 // Draws a header, with its columns in any order, and some readable runs.
 fn Sheet.draw(edit rng: Rng, run_count: Size) -> Sheet {
@@ -41,6 +46,8 @@ fn Sheet.draw(edit rng: Rng, run_count: Size) -> Sheet {
     rows.push(headings.map(heading => pick(edit rng, values_under(heading))))
   }
 
+  if rng.chance(0.3) { rows[0] = rows[0].map(cell => " {cell.upper_ascii()} ") }
+
   quotes_all = rng.chance(0.25)
   for edit cells in rows {
     for edit cell in cells {
@@ -48,6 +55,24 @@ fn Sheet.draw(edit rng: Rng, run_count: Size) -> Sheet {
     }
   }
 
+  Sheet { headings, rows, line_break: pick(edit rng, ["\n", "\r\n"]) }
+}
+
+// Draws just the four columns and a remark, in any order. The runs are all alike, and no cell is
+// quoted.
+fn Sheet.draw_plain(edit rng: Rng, run_count: Size) -> Sheet {
+  var columns: List<(Text, Text)> = [
+    ("dance", "a"),
+    ("time", noon),
+    ("angle", "10"),
+    ("duration", "1.5"),
+    ("remark", "pollen"),
+  ]
+  rng.shuffle(edit columns)
+
+  headings = columns.map(((heading, _)) => heading)
+  var rows: List<List<Text>> = [headings]
+  rows.grow_by(run_count, columns.map(((_, value)) => value))
   Sheet { headings, rows, line_break: pick(edit rng, ["\n", "\r\n"]) }
 }
 
@@ -65,20 +90,28 @@ fn Sheet.add_long_remarks(edit self, edit rng: Rng, remarks: [Text] = long_remar
 }
 
 fn Sheet.text(self) -> Text {
-  @rows.flat_map(cells => [cells.join(","), @line_break]).join("")
+  @start + @rows.flat_map(cells => [cells.join(","), @line_break]).join("")
 }
 
-// Draws a file that ends with a line break. It may start with a byte order mark or an empty line,
-// and its last row may be empty.
-fn draw_file(edit rng: Rng) -> Text {
-  run_count = rng.below(3)
+fn without_final_break(file: Str) -> Text { file.trim_suffix("\n").trim_suffix("\r") }
+
+// Returns the file with or without its final line break.
+fn draw_ending(edit rng: Rng, file: Str) -> Text {
+  if rng.chance(0.5) { without_final_break(file) } else { file }
+}
+
+// Draws a sheet as a program may save it. It may start with a byte order mark or an empty line, its
+// remarks may span lines, and its last row may be empty.
+fn Sheet.draw_saved(edit rng: Rng) -> Sheet {
+  run_count = rng.below(5)
   var sheet = Sheet.draw(edit rng, run_count)
   sheet.add_long_remarks(edit rng)
   if rng.chance(0.2) {
     sheet.rows.push(List.filled(1 + rng.below(sheet.headings.size), ""))
   }
 
-  pick(edit rng, ["", "\u{feff}"]) + pick(edit rng, ["", "", sheet.line_break]) + sheet.text()
+  sheet.start = pick(edit rng, ["", "\u{feff}"]) + pick(edit rng, ["", "", sheet.line_break])
+  sheet
 }
 
 // Returns none if the file is refused.
@@ -110,8 +143,14 @@ test "files that end with a line break can be joined, and give the runs that eac
 ) {
   var rng = random.new(seed)
   for _ in 0..draws_per_seed {
-    files = List.filled_by(3, _ => draw_file(edit rng))
-    alone = runs_of_each(files) else continue
+    sheets = List.filled_by(3, _ => Sheet.draw_saved(edit rng))
+    files = sheets.map(sheet => sheet.text())
+    alone = runs_of_each(files) else {
+      // Such a heading can look like rows between stray quotes.
+      expect sheets.any(sheet => sheet.headings.any(heading => heading.has('\n')))
+      continue
+    }
+
     expect runs_of(files.join("")) == alone
   }
 }
@@ -122,8 +161,8 @@ test "however joined files end, they give the runs that each gives alone, or are
   var rng = random.new(seed)
   for _ in 0..draws_per_seed {
     files = List.filled_by(3, _ => {
-      file = draw_file(edit rng)
-      if rng.chance(0.5) { "{file.trim_suffix("\n").trim_suffix("\r")}" } else { file }
+      file = Sheet.draw_saved(edit rng).text()
+      draw_ending(edit rng, file)
     })
 
     alone = runs_of_each(files) else continue
@@ -134,9 +173,9 @@ test "however joined files end, they give the runs that each gives alone, or are
 test "a file needs no final line break, alone or last" (seed: u64) {
   var rng = random.new(seed)
   for _ in 0..draws_per_seed {
-    above = if rng.chance(0.5) { draw_file(edit rng) } else { "" }
-    text = above + draw_file(edit rng)
-    expect runs_of(text.trim_suffix("\n").trim_suffix("\r")) == runs_of(text)
+    above = if rng.chance(0.5) { Sheet.draw_saved(edit rng).text() } else { "" }
+    text = above + Sheet.draw_saved(edit rng).text()
+    expect runs_of(without_final_break(text)) == runs_of(text)
   }
 }
 
@@ -145,7 +184,7 @@ test "a later header that has lost any one name is refused, with that name and i
 ) {
   var rng = random.new(seed)
   for _ in 0..draws_per_seed {
-    above = draw_file(edit rng)
+    above = Sheet.draw_saved(edit rng).text()
     if runs_of(above) is none { continue }
 
     var sheet = Sheet.draw(edit rng, 2)
@@ -178,16 +217,28 @@ fn Sheet.lose_values(edit self, edit rng: Rng) {
   }
 }
 
-fn Sheet.put_ditto_mark(edit self, edit rng: Rng) {
-  edit cells = @rows[rng.below(@rows.size)]
-  column = rng.below(cells.size)
-  cells[column] = "\""
+type StrayQuote = ditto_mark | before_value | after_value
+
+fn StrayQuote.draw(edit rng: Rng) -> StrayQuote {
+  rng.choice(StrayQuote.all) else panic("there are kinds")
+}
+
+// Puts the quote in any cell of any row from `first_row` on. The header is row 0.
+fn Sheet.put_stray_quote(edit self, edit rng: Rng, quote: StrayQuote, first_row: Size = 0) {
+  edit cells = @rows[rng.between(first_row, @rows.size - 1)]
+  edit cell = cells[rng.below(cells.size)]
+  cell = match quote {
+    :ditto_mark => "\""
+    :before_value => "\"{cell}"
+    :after_value => "{cell}\""
+  }
 }
 
 // Returns the line that each row starts on, apart from the headers.
 fn lines_of_runs(sheets: [Sheet]) -> List<Int> {
   var lines = List<Int>(), line = 1
   for sheet in sheets {
+    line += sheet.start.count("\n")
     for index, cells in sheet.rows {
       if index > 0 { lines.push(line) }
       line += 1 + cells.sum(cell => cell.count("\n"))
@@ -207,12 +258,49 @@ test "wherever two ditto marks fall, every row is listed or the file is refused"
       sheet.add_long_remarks(edit rng)
     }
 
-    for _ in 0..2 { sheets[rng.below(sheet_count)].put_ditto_mark(edit rng) }
+    for _ in 0..2 {
+      sheets[rng.below(sheet_count)].put_stray_quote(edit rng, :ditto_mark)
+    }
 
     // A later header that has lost two of its names to the marks is listed too.
     found = runs_of(sheets.map(sheet => sheet.text()).join("")) else continue
     expect lines_of_runs(sheets).filter(line => not found.any(run => run.line == line)) == []
     if sheet_count == 1 { expect found.size == 3 }
+  }
+}
+
+test "in a plain file, no two quotes before, after or in place of a value can hide a run" (
+  seed: u64,
+) {
+  var rng = random.new(seed)
+  for _ in 0..draws_per_seed {
+    run_count = rng.between(1, 4)
+    var sheet = Sheet.draw_plain(edit rng, run_count)
+    for _ in 0..2 {
+      quote = StrayQuote.draw(edit rng)
+      sheet.put_stray_quote(edit rng, quote)
+    }
+
+    found = runs_of(draw_ending(edit rng, sheet.text())) else continue
+    expect found.map(run => run.line) == List.filled_by(run_count, index => index + 2)
+  }
+}
+
+test "two plain files with a stray quote in a run of each are refused if they're joined" (
+  seed: u64,
+) {
+  var rng = random.new(seed)
+  for _ in 0..draws_per_seed {
+    var text = ""
+    for _ in 0..2 {
+      run_count = rng.between(1, 4)
+      var sheet = Sheet.draw_plain(edit rng, run_count)
+      quote = StrayQuote.draw(edit rng)
+      sheet.put_stray_quote(edit rng, quote, first_row: 1)
+      text.add(sheet.text())
+    }
+
+    expect runs_of(draw_ending(edit rng, text)) is none
   }
 }
 
@@ -267,5 +355,19 @@ test "a remark of two lines with a comma between its words changes nothing else 
     column = sheet.headings.find("remark") else continue
     sheet.rows[1][column] = pick(edit rng, ["\"pollen, red\nleft leg\"", "\"pollen\nleft, red\""])
     expect_only_lines_to_change(sheet)
+  }
+}
+
+test "a remark with many commas is read in any column, if its lines don't make two rows" (
+  seed: u64,
+) {
+  reading = runs.Reading.measured(Measurement { filmed: noon_moment, angle: 10.0, duration: 1.5 })
+  var rng = random.new(seed)
+  for _ in 0..draws_per_seed {
+    var sheet = Sheet.draw_plain(edit rng, 2)
+    column = sheet.headings.find("remark") else panic("a plain sheet has remarks")
+    sheet.rows[1][column] = "\"pollen, red,\nthen, at 12:05, 3, more, bees,\n2026-06-13\""
+    expect runs_of(draw_ending(edit rng, sheet.text()))
+      == [Run { line: 2, dance: "a", reading }, Run { line: 5, dance: "a", reading }]
   }
 }
