@@ -7,6 +7,7 @@ import ./calibration { Calibration }
 import ./compass { Declination }
 import ./dances
 import ./export
+import ./headers
 import ./report
 import ./runs
 import ./sun
@@ -51,11 +52,11 @@ fn read_runs(file: cli.FileOrDash?) -> List<runs.Run> {
   runs.parse(bytes.utf8() else fail NotUtf8 {})
 }
 
-fn header_message(error: runs.HeaderError) -> Text {
+fn header_message(error: headers.HeaderError) -> Text {
   place = "on line {error.line}"
   match error.problem {
-    :missing_column(name) => "the header has no column called {name}, {place}"
-    :repeated_column(name) => "the header has more than one column called {name}, {place}"
+    :missing_column(column) => "the header has no column called {column.name}, {place}"
+    :repeated_column(column) => "the header has more than one column called {column.name}, {place}"
     :joined_to_row =>
       "a header is joined to another row, {place} (look for a file with no final line break)"
   }
@@ -74,7 +75,7 @@ fn main() -> u8 {
       NotUtf8(_) => "the input isn't UTF-8 text"
       csv.ParseError(reason) => "{reason}"
       runs.BrokenRowError(row) => "in the row that starts on line {row.line}, {row.reason}"
-      runs.HeaderError(header) => header_message(header)
+      headers.HeaderError(header) => header_message(header)
       runs.StrayQuoteError(stray) =>
         "a quoted cell has another run inside it, on line {stray.line} (look for a stray quote)"
     })

@@ -3,6 +3,7 @@
 import csv
 import time
 import unicode
+import ./headers { ColumnName, Columns, HeaderError, NamesFound, byte_order_mark, name_in }
 
 // Degrees clockwise from the top of the picture. Trackers count from -180 or from 0.
 pub type Angle = F64 where -360.0 <= it <= 360.0, "has to be from -360 to 360"
@@ -23,57 +24,16 @@ pub type Reading = measured(Measurement) | unreadable(Problem)
 // A run is known by the line that it starts on. `dance` is empty if that couldn't be read.
 pub data Run { line: Int, dance: Text, reading: Reading }
 
-pub type HeaderProblem = missing_column(Text) | repeated_column(Text) | joined_to_row
-
-// In each of these errors, `line` is where the row at fault starts.
-pub data HeaderError { line: Int, problem: HeaderProblem }
-
-// The row has a quoted cell with another run inside it.
+// The row that starts on this line has a quoted cell with another run inside it.
 pub data StrayQuoteError { line: Int }
 
-// The row's quoting breaks on a later line than its first.
+// The row that starts on this line has quoting that breaks on a later one.
 pub data BrokenRowError { line: Int, reason: csv.ParseError }
-
-// Where each column is, and how many there are in all.
-data Columns { dance: Size, time: Size, angle: Size, duration: Size, count: Size }
-
-const column_names: List<Text> = ["dance", "time", "angle", "duration"]
-const byte_order_mark = "\u{feff}"
-
-// A later file's byte order mark comes before its first heading, in whichever cell that lands.
-fn is_heading(cell: Str, name: Str) -> Bool {
-  unicode.trim(cell.trim_prefix(byte_order_mark)).equals_no_case_ascii(name)
-}
-
-fn find_column(line: Int, header: [Text], name: Str) -> Size {
-  if header.count(cell => is_heading(cell, name)) > 1 {
-    fail HeaderError { line, problem: :repeated_column(name) }
-  }
-
-  header.find_where(cell => is_heading(cell, name))
-    else fail HeaderError { line, problem: :missing_column(name) }
-}
-
-fn Columns.new(line: Int, header: [Text]) -> Columns {
-  Columns {
-    dance: find_column(line, header, "dance"),
-    time: find_column(line, header, "time"),
-    angle: find_column(line, header, "angle"),
-    duration: find_column(line, header, "duration"),
-    count: header.size,
-  }
-}
-
-fn has_heading(cells: [Text], name: Str) -> Bool { cells.any(cell => is_heading(cell, name)) }
-
-fn missing_names(cells: [Text]) -> List<Text> {
-  column_names.filter(name => not has_heading(cells, name))
-}
 
 // A header that lacks one name counts, so that the refusal can say which.
 fn starts_with_header(text: Str) -> Bool {
   var reader = csv.reader(text, ',')
-  (reader.next() catch _ { false }) and missing_names(reader.row).size <= 1
+  (reader.next() catch _ { false }) and NamesFound(reader.row.filter_map(name_in)) is not :fewer
 }
 
 // The CSV reader skips a byte order mark only at the start of its text. Anywhere else, it takes a
@@ -103,21 +63,22 @@ fn dance_name(cell: Str) -> Text {
 fn parse_angle(text: Str) -> Angle? { Angle.of(try text.to_float()) }
 fn parse_seconds(text: Str) -> Seconds? { Seconds.of(try text.to_float()) }
 
-fn Columns.reading(self, cells: [Text]) -> Reading {
-  if cells[@dance].is_blank() { return :unreadable(:no_dance) }
-  filmed = time.parse(unicode.trim(cells[@time])) else return :unreadable(:bad_time)
-  angle = parse_angle(unicode.trim(cells[@angle])) else return :unreadable(:bad_angle)
-  duration = parse_seconds(unicode.trim(cells[@duration])) else return :unreadable(:bad_duration)
+fn read_values(columns: Columns, cells: [Text]) -> Reading {
+  if cells[columns.dance].is_blank() { return :unreadable(:no_dance) }
+  filmed = time.parse(unicode.trim(cells[columns.time])) else return :unreadable(:bad_time)
+  angle = parse_angle(unicode.trim(cells[columns.angle])) else return :unreadable(:bad_angle)
+  duration =
+    parse_seconds(unicode.trim(cells[columns.duration])) else return :unreadable(:bad_duration)
   :measured(Measurement { filmed, angle, duration })
 }
 
-fn Columns.run(self, line: Int, cells: [Text]) -> Run {
+fn read_run(columns: Columns, line: Int, cells: [Text]) -> Run {
   // The cells may have shifted, so even the dance's name can't be trusted.
-  if cells.size != @count {
+  if cells.size != columns.count {
     return Run { line, dance: "", reading: :unreadable(:wrong_cell_count) }
   }
 
-  Run { line, dance: dance_name(cells[@dance]), reading: @reading(cells) }
+  Run { line, dance: dance_name(cells[columns.dance]), reading: read_values(columns, cells) }
 }
 
 // Two stray quotes, such as ditto marks, are valid CSV: they make one cell of all that's between
@@ -145,9 +106,9 @@ fn lines_without_quotes(cells: [Str]) -> List<List<Str>> {
 }
 
 // Either sign will do, since a stray quote may stand in place of one value.
-fn Columns.looks_like_run(self, cells: [Str]) -> Bool {
-  time.parse(unicode.trim(cells.get(@time) else "")) is not none
-    or [@angle, @duration].all(
+fn looks_like_run(columns: Columns, cells: [Str]) -> Bool {
+  time.parse(unicode.trim(cells.get(columns.time) else "")) is not none
+    or [columns.angle, columns.duration].all(
       column => unicode.trim(cells.get(column) else "").to_float() is not none
     )
 }
@@ -164,8 +125,8 @@ fn may_hide_rows(cell: Str, is_in_full_row: Bool) -> Bool {
 }
 
 // Whether a row that isn't a header has swallowed another. README.md gives this test.
-fn Columns.run_hides_row(self, start: Int, cells: [Text]) -> Bool {
-  is_full = cells.size == @count
+fn run_hides_row(above: Columns, start: Int, cells: [Text]) -> Bool {
+  is_full = cells.size == above.count
   first = cells.find_where(cell => may_hide_rows(cell, is_full)) else return false
   if cells.any(cell => may_hide_rows(cell, is_full) and is_between_ditto_marks(cell)) {
     return true
@@ -179,12 +140,12 @@ fn Columns.run_hides_row(self, start: Int, cells: [Text]) -> Bool {
     if is_own { cell[..0] } else { cell }
   })
 
-  var columns = self, run_count = 0, full_count = 0
+  var columns = above, run_count = 0, full_count = 0
   for line in lines_without_quotes(judged) {
-    if columns.looks_like_run(line) {
+    if looks_like_run(columns, line) {
       run_count += 1
-    } else if column_names.all(name => line.any(cell => is_heading(cell, name))) {
-      columns = Columns(start, line.map(cell => "{cell}"))
+    } else if NamesFound(line.filter_map(name_in)) is :all_four {
+      columns = Columns(start, line)
       continue
     }
 
@@ -196,11 +157,11 @@ fn Columns.run_hides_row(self, start: Int, cells: [Text]) -> Bool {
 
 // Whether the header of these columns has swallowed a row, above it or below. The columns of the
 // file above play no part, so that a header that can be read alone can also be joined.
-fn Columns.header_hides_row(self, cells: [Text]) -> Bool {
+fn header_hides_row(columns: Columns, cells: [Text]) -> Bool {
   if not cells.any(cell => cell.has('\n')) { return false }
   cells.any(is_between_ditto_marks)
     or lines_without_quotes(cells.map(cell => cell[..]))
-      .any(line => @looks_like_run(line) or line.any(starts_with_time))
+      .any(line => looks_like_run(columns, line) or line.any(starts_with_time))
 }
 
 const fraction_bytes = ascii_set(".0123456789")
@@ -220,9 +181,9 @@ fn starts_with_time(cell: Str) -> Bool {
 
 // If a file has no final line break, its last run's last cell takes in the next file's first
 // heading.
-fn Columns.is_run_and_heading(self, cells: [Text], name: Str) -> Bool {
-  cells.size > @count
-    and unicode.trim(cells[@count - 1]).lower_ascii().ends_with(name)
+fn is_run_and_heading(columns: Columns, cells: [Text], column: ColumnName) -> Bool {
+  cells.size > columns.count
+    and unicode.trim(cells[columns.count - 1]).lower_ascii().ends_with(column.name)
     and cells.any(starts_with_time)
 }
 
@@ -238,7 +199,7 @@ fn is_empty_row_and_header(reader: csv.Reader) -> Bool {
     if below.row.all(cell => cell.is_blank()) { continue }
     gained = header.size - below.row.size
     return 0 < gained <= blank_count
-      and Columns(reader.line, header[gained..]).reading(below.row) is :measured(_)
+      and read_values(Columns(reader.line, header[gained..]), below.row) is :measured(_)
   }
 
   false
@@ -251,45 +212,48 @@ fn next_row(edit reader: csv.Reader) -> Bool {
   }
 }
 
+fn read_header(line: Int, cells: [Text]) -> Columns {
+  columns = Columns(line, cells)
+  if header_hides_row(columns, cells) { fail StrayQuoteError { line } }
+  columns
+}
+
 // Returns a run for each row, apart from headers and rows that have nothing in them. A run is read
 // by the nearest header above it, since files may have been joined.
 pub fn parse(text: Str) -> List<Run> {
   unmarked = without_marks_before_headers(text)
   var reader = csv.reader(unmarked, ',')
   if not next_row(edit reader) {
-    fail HeaderError { line: 1, problem: :missing_column("dance") }
+    fail HeaderError { line: 1, problem: :missing_column(:dance) }
   }
 
-  var columns = Columns(reader.line, reader.row)
-  if columns.header_hides_row(reader.row) { fail StrayQuoteError { line: reader.line } }
-
-  var runs = List<Run>()
+  var columns = read_header(reader.line, reader.row), runs = List<Run>()
   while next_row(edit reader) {
     line = reader.line
     cells = reader.row
-    if column_names.all(name => has_heading(cells, name)) {
+    names = NamesFound(cells.filter_map(name_in))
+    if names is :all_four {
       // A run is known by its time here, since a header's spare columns can have any other
       // headings.
       if cells.any(starts_with_time) or is_empty_row_and_header(reader) {
         fail HeaderError { line, problem: :joined_to_row }
       }
 
-      columns = Columns(line, cells)
-      if columns.header_hides_row(cells) { fail StrayQuoteError { line } }
+      columns = read_header(line, cells)
       continue
     }
 
     // A misspelled header can't pass for a run, or the rows below would get the wrong columns.
-    run = columns.run(line, cells)
-    if run.reading is :unreadable(_) and missing_names(cells) is [name] {
-      if columns.is_run_and_heading(cells, name) {
+    run = read_run(columns, line, cells)
+    if run.reading is :unreadable(_) and names is :all_but(name) {
+      if is_run_and_heading(columns, cells, name) {
         fail HeaderError { line, problem: :joined_to_row }
       }
 
       fail HeaderError { line, problem: :missing_column(name) }
     }
 
-    if columns.run_hides_row(line, cells) { fail StrayQuoteError { line } }
+    if run_hides_row(columns, line, cells) { fail StrayQuoteError { line } }
     if not cells.all(cell => cell.is_blank()) { runs.push(run) }
   }
 

@@ -53,15 +53,15 @@ test "a row without a trustworthy name belongs to no dance" {
 }
 
 test "a bad header or broken quoting fails the whole file" {
-  expect parse("") fails HeaderError { line: 1, problem: :missing_column("dance") }
+  expect parse("") fails HeaderError { line: 1, problem: :missing_column(:dance) }
   expect parse("dance,time,angle\n") fails HeaderError {
     line: 1,
-    problem: :missing_column("duration"),
+    problem: :missing_column(:duration),
   }
 
   expect parse("dance,time,angle,duration,Angle\n") fails HeaderError {
     line: 1,
-    problem: :repeated_column("angle"),
+    problem: :repeated_column(:angle),
   }
 
   expect parse("{header}\"a,b\nc") fails csv.ParseError { line: 2, kind: :unclosed_quote }
@@ -103,7 +103,7 @@ test "a later row is a run if its own cells have fewer than three of the names" 
 
 test "a later row with just three of the names refuses the file, unless it's a readable run" {
   row = each("dance,time,angle,angle", "dance,time,angle,seconds", "angle,dance,time")
-  expect parse("{header}{row}") fails HeaderError { line: 2, problem: :missing_column("duration") }
+  expect parse("{header}{row}") fails HeaderError { line: 2, problem: :missing_column(:duration) }
   expect parse("dance,time,angle,duration,x,y\ndance,{noon},10,2,time,angle")
     == [Run { line: 2, dance: "dance", reading: measured(10.0, 2.0) }]
 }

@@ -1,7 +1,8 @@
 // Draws files as trackers and spreadsheets write them, and tests that reading them loses no row.
 import random { Rng }
 import ./fixtures { noon, noon_moment }
-import ./runs { HeaderError, Measurement, Run }
+import ./headers { ColumnName, HeaderError }
+import ./runs { Measurement, Run }
 
 const draws_per_seed = 30
 const column_names: List<Text> = ["dance", "time", "angle", "duration"]
@@ -203,7 +204,8 @@ test "a later header that has lost any one name is refused, with that name and i
 
     text = above + pick(edit rng, ["", "\u{feff}"]) + sheet.text()
     line = above.count("\n") + 1
-    expect header_error(text) == HeaderError { line, problem: :missing_column(name) }
+    lost = ColumnName.from_name(name) else panic("that's one of the four")
+    expect header_error(text) == HeaderError { line, problem: :missing_column(lost) }
   }
 }
 
