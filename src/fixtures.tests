@@ -1,5 +1,6 @@
 // The header, time and place that most tests use.
 import ./dances { Setup }
+import ./runs { Angle, Measurement, Reading, Seconds }
 import ./sun { Location }
 
 pub const header = "dance,time,angle,duration\n"
@@ -10,3 +11,8 @@ pub const noon_moment = Moment.from_seconds(1_781_352_000)
 
 pub const greenwich = Setup { hive: Location { latitude: 51.5, longitude: 0.0 }, tilt: 0.0 }
 pub const at_greenwich = "--latitude 51.5 --longitude 0"
+
+// What's read from a run that was filmed at noon.
+pub fn measured(angle: Angle, duration: Seconds) -> Reading {
+  :measured(Measurement { filmed: noon_moment, angle, duration })
+}

@@ -3,7 +3,8 @@
 import csv
 import time
 import unicode
-import ./headers { ColumnName, Columns, HeaderError, NamesFound, byte_order_mark, name_in }
+import ./byte_order_marks
+import ./headers { ColumnName, Columns, HeaderError, NamesFound, name_in }
 
 // Degrees clockwise from the top of the picture. Trackers count from -180 or from 0.
 pub type Angle = F64 where -360.0 <= it <= 360.0, "has to be from -360 to 360"
@@ -29,31 +30,6 @@ pub data StrayQuoteError { line: Int }
 
 // The row that starts on this line has quoting that breaks on a later one.
 pub data BrokenRowError { line: Int, reason: csv.ParseError }
-
-// A header that lacks one name counts, so that the refusal can say which.
-fn starts_with_header(text: Str) -> Bool {
-  var reader = csv.reader(text, ',')
-  (reader.next() catch _ { false }) and NamesFound(reader.row.filter_map(name_in)) is not :fewer
-}
-
-// The CSV reader skips a byte order mark only at the start of its text. Anywhere else, it takes a
-// quote after the mark for broken quoting. And if a file starts with an empty line, its mark can
-// land in the last cell of the file before it.
-fn without_marks_before_headers(text: Str) -> Text {
-  var kept = "", rest = text
-  while rest.cut_text(byte_order_mark) is (before, some(after)) {
-    kept.add(before)
-    is_at_line_break = kept.ends_with("\n") or after.get(0) is some('\r' | '\n')
-
-    // The next file's mark may come straight after this file's header.
-    (file, _) = after.trim_prefix(byte_order_mark).cut_text(byte_order_mark)
-    if not (is_at_line_break and starts_with_header(file)) { kept.add(byte_order_mark) }
-    rest = after
-  }
-
-  kept.add(rest)
-  kept
-}
 
 // An accent can be typed as part of its letter or after it, and the name is the same either way.
 fn dance_name(cell: Str) -> Text {
@@ -221,7 +197,7 @@ fn read_header(line: Int, cells: [Text]) -> Columns {
 // Returns a run for each row, apart from headers and rows that have nothing in them. A run is read
 // by the nearest header above it, since files may have been joined.
 pub fn parse(text: Str) -> List<Run> {
-  unmarked = without_marks_before_headers(text)
+  unmarked = byte_order_marks.drop_before_headers(text)
   var reader = csv.reader(unmarked, ',')
   if not next_row(edit reader) {
     fail HeaderError { line: 1, problem: :missing_column(:dance) }

@@ -1,10 +1,6 @@
-import ./fixtures { header, noon, noon_moment }
+import ./fixtures { header, measured, noon }
 
 fn reading_of(row: Str) -> Reading { parse("{header}{row}")[0].reading }
-
-fn measured(angle: Angle, duration: Seconds) -> Reading {
-  :measured(Measurement { filmed: noon_moment, angle, duration })
-}
 
 test "a row becomes a run" {
   expect parse("{header}a,{noon},-40.5,1.25\n")
@@ -129,21 +125,4 @@ test "a header can't share a line with a run, an empty row or another header" {
 test "a later header can start with blank headings, and a row below it can be unreadable" {
   expect parse("{header},{header}0,a,{noon},10,2\na,{noon},10,2").map(run => run.reading)
     == [measured(10.0, 2.0), :unreadable(:wrong_cell_count)]
-}
-
-test "a byte order mark before a header doesn't join the last name in the file above" {
-  above = "time,angle,duration,dance\n{noon},0,1,a"
-  below = each("\u{feff}\r\n{header}", "\u{feff}\ndance,time,angle,\"duration\"\u{feff}\n{header}")
-  expect parse(above + below) == [Run { line: 2, dance: "a", reading: measured(0.0, 1.0) }]
-}
-
-test "a later header's byte order mark can be on either side of a quote" {
-  first = each("\u{feff}\"duration\"", "\u{feff}\u{feff}duration", "\"\u{feff}duration\"")
-  expect parse("{header}{first},angle,time,dance\n2,10,{noon},a")
-    == [Run { line: 3, dance: "a", reading: measured(10.0, 2.0) }]
-}
-
-test "a byte order mark before a run is an ordinary character" {
-  expect parse("{header}\u{feff}a,{noon},0,1")[0].dance == "\u{feff}a"
-  expect parse("{header}\u{feff}\"a\",,,") fails csv.ParseError { line: 2, kind: :bare_quote }
 }

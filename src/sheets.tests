@@ -1,8 +1,8 @@
 // Draws files as trackers and spreadsheets write them, and tests that reading them loses no row.
 import random { Rng }
-import ./fixtures { noon, noon_moment }
+import ./fixtures { measured, noon }
 import ./headers { ColumnName, HeaderError }
-import ./runs { Measurement, Run }
+import ./runs { Run }
 
 const draws_per_seed = 30
 const column_names: List<Text> = ["dance", "time", "angle", "duration"]
@@ -363,7 +363,7 @@ test "a remark of two lines with a comma between its words changes nothing else 
 test "a remark with many commas is read in any column, if its lines don't make two rows" (
   seed: u64,
 ) {
-  reading = runs.Reading.measured(Measurement { filmed: noon_moment, angle: 10.0, duration: 1.5 })
+  reading = measured(10.0, 1.5)
   var rng = random.new(seed)
   for _ in 0..draws_per_seed {
     var sheet = Sheet.draw_plain(edit rng, 2)
