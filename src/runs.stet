@@ -4,7 +4,8 @@ import csv
 import time
 import unicode
 import ./byte_order_marks
-import ./headers { ColumnName, Columns, HeaderError, NamesFound, name_in }
+import ./headers { Columns, HeaderError, NamesFound, name_in }
+import ./joins
 
 // Degrees clockwise from the top of the picture. Trackers count from -180 or from 0.
 pub type Angle = F64 where -360.0 <= it <= 360.0, "has to be from -360 to 360"
@@ -39,7 +40,7 @@ fn dance_name(cell: Str) -> Text {
 fn parse_angle(text: Str) -> Angle? { Angle.of(try text.to_float()) }
 fn parse_seconds(text: Str) -> Seconds? { Seconds.of(try text.to_float()) }
 
-fn read_values(columns: Columns, cells: [Text]) -> Reading {
+pub fn read_values(columns: Columns, cells: [Text]) -> Reading {
   if cells[columns.dance].is_blank() { return :unreadable(:no_dance) }
   filmed = time.parse(unicode.trim(cells[columns.time])) else return :unreadable(:bad_time)
   angle = parse_angle(unicode.trim(cells[columns.angle])) else return :unreadable(:bad_angle)
@@ -137,48 +138,7 @@ fn header_hides_row(columns: Columns, cells: [Text]) -> Bool {
   if not cells.any(cell => cell.has('\n')) { return false }
   cells.any(is_between_ditto_marks)
     or lines_without_quotes(cells.map(cell => cell[..]))
-      .any(line => looks_like_run(columns, line) or line.any(starts_with_time))
-}
-
-const fraction_bytes = ascii_set(".0123456789")
-
-// If the time is a run's last cell, the next file's first heading can come straight after it.
-fn starts_with_time(cell: Str) -> Bool {
-  text = unicode.trim(cell).bytes
-  fraction_start = "2026-06-21T14:05:09".size
-  if text.size <= fraction_start { return false }
-  offset_start = text.skip(fraction_start, fraction_bytes)
-  for offset_size in 1..="+02:00".size {
-    if time.parse(text.first_items(offset_start + offset_size)) is not none { return true }
-  }
-
-  false
-}
-
-// If a file has no final line break, its last run's last cell takes in the next file's first
-// heading.
-fn is_run_and_heading(columns: Columns, cells: [Text], column: ColumnName) -> Bool {
-  cells.size > columns.count
-    and unicode.trim(cells[columns.count - 1]).lower_ascii().ends_with(column.name)
-    and cells.any(starts_with_time)
-}
-
-// If such a file ends with an empty row, such as `,,,`, the next header gains blank headings. They
-// show only in that its first run has no cells for them. `reader` has just read the header.
-fn is_empty_row_and_header(reader: csv.Reader) -> Bool {
-  header = reader.row
-  blank_count = header.find_where(cell => not cell.is_blank()) else header.size
-  if blank_count == 0 { return false }
-
-  var below = copy reader
-  while below.next() catch _ { false } {
-    if below.row.all(cell => cell.is_blank()) { continue }
-    gained = header.size - below.row.size
-    return 0 < gained <= blank_count
-      and read_values(Columns(reader.line, header[gained..]), below.row) is :measured(_)
-  }
-
-  false
+      .any(line => looks_like_run(columns, line) or line.any(joins.starts_with_time))
 }
 
 fn next_row(edit reader: csv.Reader) -> Bool {
@@ -209,11 +169,7 @@ pub fn parse(text: Str) -> List<Run> {
     cells = reader.row
     names = NamesFound(cells.filter_map(name_in))
     if names is :all_four {
-      // A run is known by its time here, since a header's spare columns can have any other
-      // headings.
-      if cells.any(starts_with_time) or is_empty_row_and_header(reader) {
-        fail HeaderError { line, problem: :joined_to_row }
-      }
+      if joins.is_row_and_header(reader) { fail HeaderError { line, problem: :joined_to_row } }
 
       columns = read_header(line, cells)
       continue
@@ -222,7 +178,7 @@ pub fn parse(text: Str) -> List<Run> {
     // A misspelled header can't pass for a run, or the rows below would get the wrong columns.
     run = read_run(columns, line, cells)
     if run.reading is :unreadable(_) and names is :all_but(name) {
-      if is_run_and_heading(columns, cells, name) {
+      if joins.is_run_and_heading(columns, cells, name) {
         fail HeaderError { line, problem: :joined_to_row }
       }
 

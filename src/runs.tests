@@ -103,26 +103,3 @@ test "a later row with just three of the names refuses the file, unless it's a r
   expect parse("dance,time,angle,duration,x,y\ndance,{noon},10,2,time,angle")
     == [Run { line: 2, dance: "dance", reading: measured(10.0, 2.0) }]
 }
-
-test "a header can't share a line with a run, an empty row or another header" {
-  rows = each(
-    "dance,angle,duration,time\na,0,1,2026-06-13T12:00:00.5+02:00bee,dance,time,angle,duration",
-    "{header}a,{noon},0,\"1\"\"Dance\",time,angle,duration",
-    "{header}a,{noon},NA,1bee,dance,time,angle,duration",
-    "{header},,,{header}\na,{noon},0,1",
-    "{header},,\u{feff}{header}a,{noon},0,1",
-  )
-
-  expect parse(rows) fails HeaderError { line: 2, problem: :joined_to_row }
-  expect parse("{header},,{header}a,{noon},0,1bee,{header}") fails HeaderError {
-    line: 3,
-    problem: :joined_to_row,
-  }
-
-  expect parse(header.trim() + header) fails HeaderError { line: 1, .. }
-}
-
-test "a later header can start with blank headings, and a row below it can be unreadable" {
-  expect parse("{header},{header}0,a,{noon},10,2\na,{noon},10,2").map(run => run.reading)
-    == [measured(10.0, 2.0), :unreadable(:wrong_cell_count)]
-}

@@ -4,7 +4,7 @@ import ./fixtures { measured, noon }
 import ./headers { ColumnName, HeaderError }
 import ./runs { Run }
 
-const draws_per_seed = 30
+pub const draws_per_seed = 30
 const column_names: List<Text> = ["dance", "time", "angle", "duration"]
 
 // None of these holds a time.
@@ -29,7 +29,7 @@ fn values_under(heading: Str) -> List<Text> {
 
 fn pick(edit rng: Rng, values: [Text]) -> Text { rng.choice(values) else panic("there are values") }
 
-data Sheet {
+pub data Sheet {
   headings: List<Text>,    // What each column holds, however the header writes that.
   rows: List<List<Text>>,  // The header and then the runs, as they're written, with any quotes.
   line_break: Text,
@@ -90,20 +90,20 @@ fn Sheet.add_long_remarks(edit self, edit rng: Rng, remarks: [Text] = long_remar
   }
 }
 
-fn Sheet.text(self) -> Text {
+pub fn Sheet.text(self) -> Text {
   @start + @rows.flat_map(cells => [cells.join(","), @line_break]).join("")
 }
 
-fn without_final_break(file: Str) -> Text { file.trim_suffix("\n").trim_suffix("\r") }
+pub fn without_final_break(file: Str) -> Text { file.trim_suffix("\n").trim_suffix("\r") }
 
 // Returns the file with or without its final line break.
-fn draw_ending(edit rng: Rng, file: Str) -> Text {
+pub fn draw_ending(edit rng: Rng, file: Str) -> Text {
   if rng.chance(0.5) { without_final_break(file) } else { file }
 }
 
 // Draws a sheet as a program may save it. It may start with a byte order mark or an empty line, its
 // remarks may span lines, and its last row may be empty.
-fn Sheet.draw_saved(edit rng: Rng) -> Sheet {
+pub fn Sheet.draw_saved(edit rng: Rng) -> Sheet {
   run_count = rng.below(5)
   var sheet = Sheet.draw(edit rng, run_count)
   sheet.add_long_remarks(edit rng)
@@ -116,7 +116,7 @@ fn Sheet.draw_saved(edit rng: Rng) -> Sheet {
 }
 
 // Returns none if the file is refused.
-fn runs_of(text: Str) -> List<Run>? {
+pub fn runs_of(text: Str) -> List<Run>? {
   runs.parse(text) catch _ { return none }
 }
 
@@ -126,58 +126,6 @@ fn header_error(text: Str) -> HeaderError? {
   }
 
   none
-}
-
-// Returns the runs that the files give alone, with their lines run on, or none if one is refused.
-fn runs_of_each(files: [Text]) -> List<Run>? {
-  var found = List<Run>(), lines_above = 0
-  for file in files {
-    found.append((try runs_of(file)).map(run => Run { ..run, line: lines_above + run.line }))
-    lines_above += file.count("\n")
-  }
-
-  found
-}
-
-test "files that end with a line break can be joined, and give the runs that each gives alone" (
-  seed: u64,
-) {
-  var rng = random.new(seed)
-  for _ in 0..draws_per_seed {
-    sheets = List.filled_by(3, _ => Sheet.draw_saved(edit rng))
-    files = sheets.map(sheet => sheet.text())
-    alone = runs_of_each(files) else {
-      // Such a heading can look like rows between stray quotes.
-      expect sheets.any(sheet => sheet.headings.any(heading => heading.has('\n')))
-      continue
-    }
-
-    expect runs_of(files.join("")) == alone
-  }
-}
-
-test "however joined files end, they give the runs that each gives alone, or are refused" (
-  seed: u64,
-) {
-  var rng = random.new(seed)
-  for _ in 0..draws_per_seed {
-    files = List.filled_by(3, _ => {
-      file = Sheet.draw_saved(edit rng).text()
-      draw_ending(edit rng, file)
-    })
-
-    alone = runs_of_each(files) else continue
-    if runs_of(files.join("")) is some(joined) { expect joined == alone }
-  }
-}
-
-test "a file needs no final line break, alone or last" (seed: u64) {
-  var rng = random.new(seed)
-  for _ in 0..draws_per_seed {
-    above = if rng.chance(0.5) { Sheet.draw_saved(edit rng).text() } else { "" }
-    text = above + Sheet.draw_saved(edit rng).text()
-    expect runs_of(without_final_break(text)) == runs_of(text)
-  }
 }
 
 test "a later header that has lost any one name is refused, with that name and its line" (
