@@ -6,6 +6,7 @@ import ./compass { Bearing }
 import ./fixtures { greenwich, header, noon }
 import ./runs
 import ./samples { Filming, Sample, rows_under }
+import ./stray_quotes { StrayQuoteError }
 
 fn decode(rows: Str) -> Decoded { dances.decode(runs.parse(header + rows), greenwich) }
 
@@ -78,7 +79,7 @@ test "any name comes back from every export" (text: Text) {
   if name.is_blank() { return }
 
   // One that looks like rows between stray quotes is refused, so it never reaches an export.
-  expect_name_back(name) catch runs.StrayQuoteError(_) { expect name.has('\n') and name.has(',') }
+  expect_name_back(name) catch StrayQuoteError(_) { expect name.has('\n') and name.has(',') }
 }
 
 test "a name comes back with the characters that CSV, JSON or a terminal treats specially" {

@@ -16,8 +16,11 @@ pub data Columns { dance: Size, time: Size, angle: Size, duration: Size, count: 
 // How many of the four names a row has among its cells. With all of them, it's a header.
 pub type NamesFound = all_four | all_but(ColumnName) | fewer
 
-// A later file's byte order mark comes before its first heading, in whichever cell that lands.
 pub fn name_in(cell: Str) -> ColumnName? {
+  // Every cell of the file comes through here, and this saves time on most of them.
+  if cell.get(0) is none | some('0'..='9' | '-') { return none }
+
+  // A later file's byte order mark comes before its first heading, in whichever cell that lands.
   heading = unicode.trim(cell.trim_prefix(byte_order_mark))
   ColumnName.all.first_where(column => heading.equals_no_case_ascii(column.name))
 }

@@ -10,6 +10,7 @@ import ./export
 import ./headers
 import ./report
 import ./runs
+import ./stray_quotes
 import ./sun
 
 type Format = table | csv | geojson | runs
@@ -76,7 +77,7 @@ fn main() -> u8 {
       csv.ParseError(reason) => "{reason}"
       runs.BrokenRowError(row) => "in the row that starts on line {row.line}, {row.reason}"
       headers.HeaderError(header) => header_message(header)
-      runs.StrayQuoteError(stray) =>
+      stray_quotes.StrayQuoteError(stray) =>
         "a quoted cell has another run inside it, on line {stray.line} (look for a stray quote)"
     })
   }
