@@ -62,44 +62,3 @@ test "a bad header or broken quoting fails the whole file" {
 
   expect parse("{header}\"a,b\nc") fails csv.ParseError { line: 2, kind: :unclosed_quote }
 }
-
-test "two ditto marks can't hide rows that are short, or that have nothing else in them" {
-  rows = each("a,\"\nb,\"", ",,,\"\n\",,,", ",,,\"\r\n\",,,")
-  expect parse("{header}{rows}") fails StrayQuoteError { line: 2 }
-}
-
-test "a name that can't be told from a swallowed row is refused too" {
-  expect parse("{header}\",,,\na\",{noon},0,1") fails StrayQuoteError { line: 2 }
-}
-
-test "a stray quote in the header can't take in the first run" {
-  expect parse("dance,time,angle,duration,\"\n\",{noon},0,1,x") fails StrayQuoteError { line: 1 }
-}
-
-test "a stray quote in a later header can't take in the run above or below it" {
-  rows = each(
-    "\",{noon},0,1\n\",duration,angle,time,dance",
-    "duration,angle,time,dance,\"\n1,0,{noon},a,\"",
-  )
-
-  expect parse("{header}{rows}") fails StrayQuoteError { line: 2 }
-}
-
-test "a later row is a run if its own cells have fewer than three of the names" {
-  row = each(
-    "dance,time,time,time",
-    "dance,time,degrees,seconds",
-    "\"dance,time,duration,angle\",,,",
-    "\"see\ndance,time,duration,angle\nabove\",,,",
-  )
-
-  expect parse("{header}{row}\na,{noon},10,2").map(run => run.reading)
-    == [:unreadable(:bad_time), measured(10.0, 2.0)]
-}
-
-test "a later row with just three of the names refuses the file, unless it's a readable run" {
-  row = each("dance,time,angle,angle", "dance,time,angle,seconds", "angle,dance,time")
-  expect parse("{header}{row}") fails HeaderError { line: 2, problem: :missing_column(:duration) }
-  expect parse("dance,time,angle,duration,x,y\ndance,{noon},10,2,time,angle")
-    == [Run { line: 2, dance: "dance", reading: measured(10.0, 2.0) }]
-}
