@@ -1,5 +1,6 @@
 import ./fixtures { header, measured, noon }
-import ./runs { Run, parse }
+import ./reader { parse }
+import ./runs { Run }
 
 test "a byte order mark before a header doesn't join the last name in the file above" {
   above = "time,angle,duration,dance\n{noon},0,1,a"

@@ -4,11 +4,11 @@ import json
 import unicode
 import ./compass { Bearing }
 import ./fixtures { greenwich, header, noon }
-import ./runs
+import ./reader
 import ./samples { Filming, Sample, rows_under }
 import ./stray_quotes { StrayQuoteError }
 
-fn decode(rows: Str) -> Decoded { dances.decode(runs.parse(header + rows), greenwich) }
+fn decode(rows: Str) -> Decoded { dances.decode(reader.parse(header + rows), greenwich) }
 
 // Returns the cells of each row below the header.
 fn records(text: Str) -> List<List<Text>> { copy csv.rows(text, ',')[1..] }
@@ -120,7 +120,7 @@ fn Outputs.new(
 ) -> Outputs {
   // A row of one cell is a run with no dance.
   rows = samples.map(sample => if sample.delay % 7 == 6 { "x" } else { sample.row(filming) })
-  decoded = dances.decode(runs.parse(header + rows.join("\n")), filming.setup)
+  decoded = dances.decode(reader.parse(header + rows.join("\n")), filming.setup)
   (hive, calibration) = (filming.setup.hive, Calibration.read(scale.points))
   Outputs {
     table: report.render(decoded, calibration, declination),

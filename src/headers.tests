@@ -1,6 +1,7 @@
 import random
 import ./fixtures { header, measured, noon }
-import ./runs { Run, parse }
+import ./reader { parse }
+import ./runs { Run }
 import ./sheets { Sheet, column_names, draws_per_seed, pick, runs_of }
 
 fn names_in(cells: [Str]) -> NamesFound { NamesFound(cells.filter_map(name_in)) }

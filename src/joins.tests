@@ -1,7 +1,8 @@
 import random
 import ./fixtures { header, measured, noon }
 import ./headers { HeaderError }
-import ./runs { Run, parse }
+import ./reader { parse }
+import ./runs { Run }
 import ./sheets { Sheet, draw_ending, draws_per_seed, runs_of, without_final_break }
 
 // Returns the runs that the files give alone, with their lines run on, or none if one is refused.

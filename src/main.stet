@@ -8,6 +8,7 @@ import ./compass { Declination }
 import ./dances
 import ./export
 import ./headers
+import ./reader
 import ./report
 import ./runs
 import ./stray_quotes
@@ -50,7 +51,7 @@ type NotUtf8 {}
 
 fn read_runs(file: cli.FileOrDash?) -> List<runs.Run> {
   bytes = io.reader_or_stdin(file?.path()).read_all()
-  runs.parse(bytes.utf8() else fail NotUtf8 {})
+  reader.parse(bytes.utf8() else fail NotUtf8 {})
 }
 
 fn header_message(error: headers.HeaderError) -> Text {
@@ -75,7 +76,7 @@ fn main() -> u8 {
       io.Error(reason) => "{reason}"
       NotUtf8(_) => "the input isn't UTF-8 text"
       csv.ParseError(reason) => "{reason}"
-      runs.BrokenRowError(row) => "in the row that starts on line {row.line}, {row.reason}"
+      reader.BrokenRowError(row) => "in the row that starts on line {row.line}, {row.reason}"
       headers.HeaderError(header) => header_message(header)
       stray_quotes.StrayQuoteError(stray) =>
         "a quoted cell has another run inside it, on line {stray.line} (look for a stray quote)"

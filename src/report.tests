@@ -3,11 +3,11 @@ import random
 import tasks
 import ./dances { Setup }
 import ./fixtures { greenwich, header, noon }
-import ./runs
+import ./reader
 import ./samples { Filming, Sample, rows_under }
 
 fn report_on(text: Str, setup: Setup) -> Text {
-  render(dances.decode(runs.parse(text), setup), Calibration.read("0=0,1=1000"), none)
+  render(dances.decode(reader.parse(text), setup), Calibration.read("0=0,1=1000"), none)
 }
 
 fn report_on_rows(rows: [Text], setup: Setup) -> Text { report_on(header + rows.join("\n"), setup) }

@@ -1,26 +1,11 @@
 import ./fixtures { header, measured, noon }
+import ./reader { parse }
 
 fn reading_of(row: Str) -> Reading { parse("{header}{row}")[0].reading }
 
 test "a row becomes a run" {
   expect parse("{header}a,{noon},-40.5,1.25\n")
     == [Run { line: 2, dance: "a", reading: measured(-40.5, 1.25) }]
-}
-
-test "columns are found by name, as a spreadsheet saves them" {
-  text =
-    "\u{feff}Duration, Angle ,bee,TIME,dance\r\n2, 10 ,7, 2026-06-13 14:00:00+02:00,\"a, b\"\r\n"
-  expect parse(text) == [Run { line: 2, dance: "a, b", reading: measured(10.0, 2.0) }]
-}
-
-test "any kind of space around a heading or a value is dropped" {
-  space = each("\t", "\u{a0}", "\u{202f}", "\u{3000}")
-  text = "{header}a,{noon},10,2".replace(",", "{space},{space}") + space
-  expect parse(text) == [Run { line: 2, dance: "a", reading: measured(10.0, 2.0) }]
-}
-
-test "empty rows aren't runs, but they count as lines" {
-  expect parse("{header}\n,,,\n \nx\n\"y\nz\",,,\nw").map(run => run.line) == [5, 6, 8]
 }
 
 test "a time needs its offset, since a guess would move the sun" {
@@ -46,19 +31,4 @@ test "a row without a trustworthy name belongs to no dance" {
     Run { line: 3, dance: "", reading: :unreadable(:wrong_cell_count) },
     Run { line: 4, dance: "", reading: :unreadable(:wrong_cell_count) },
   ]
-}
-
-test "a bad header or broken quoting fails the whole file" {
-  expect parse("") fails HeaderError { line: 1, problem: :missing_column(:dance) }
-  expect parse("dance,time,angle\n") fails HeaderError {
-    line: 1,
-    problem: :missing_column(:duration),
-  }
-
-  expect parse("dance,time,angle,duration,Angle\n") fails HeaderError {
-    line: 1,
-    problem: :repeated_column(:angle),
-  }
-
-  expect parse("{header}\"a,b\nc") fails csv.ParseError { line: 2, kind: :unclosed_quote }
 }

@@ -2,6 +2,7 @@
 // beside the module that it's about, such as joins.stet or stray_quotes.stet.
 import random { Rng }
 import ./fixtures { noon }
+import ./reader
 import ./runs { Run }
 
 pub const draws_per_seed = 30
@@ -123,7 +124,7 @@ pub fn Sheet.draw_saved(edit rng: Rng) -> Sheet {
 
 // Returns none if the file is refused.
 pub fn runs_of(text: Str) -> List<Run>? {
-  runs.parse(text) catch _ { return none }
+  reader.parse(text) catch _ { return none }
 }
 
 // Takes away some of the runs' values, as a tracker does if it loses the bee.

@@ -1,6 +1,7 @@
 import random
 import ./fixtures { header, measured, noon }
-import ./runs { Run, parse }
+import ./reader { parse }
+import ./runs { Run }
 import ./sheets {
   Sheet, StrayQuote, draw_ending, draws_per_seed, lines_of_runs, long_remarks, pick, runs_of,
 }
