@@ -3,6 +3,7 @@ part claim_terms
 
 import math
 import extra/space
+import ./calibration { Calibration, Distance }
 import ./compass { Bearing, Declination, Direction }
 import ./consensus
 import ./runs { Angle, Measurement, Problem, Run, Seconds }
@@ -346,6 +347,16 @@ pub fn Dance.mean_duration(self) -> F64? {
   // Dividing first keeps the sum from overflowing, and an exact sum is the same in any order.
   shares = durations.map(duration => duration / F64(durations.size))
   without_binary_error(math.exact_sum(shares)).max_ignoring_nan(shortest).min_ignoring_nan(longest)
+}
+
+// Returns none without a calibration, or if no run was accepted.
+pub fn Dance.distance(self, calibration: Calibration?) -> Distance? {
+  claim match (calibration, @mean_duration()) {
+    (some(points), some(seconds)) => result is some(found) and found == points.distance(seconds)
+    else => result is none
+  }
+
+  (try calibration).distance(try @mean_duration())
 }
 
 // For an even count, this is the lower of the middle two.

@@ -6,7 +6,7 @@ import ./calibration { Calibration, Distance }
 import ./compass { Declination }
 import ./dances { Course, Dance, Decoded, Reason, Rejection, RunFigures }
 import ./goal { Goal }
-import ./report
+import ./notes
 import ./sun { Location }
 
 const csv_specials = ascii_set(",\"\r\n")
@@ -139,7 +139,7 @@ fn dance_row(
   declination: Declination?,
 ) -> DanceRow {
   claim result.start == dance.start
-  claim identical(result.distance, report.distance_of(dance, calibration))
+  claim identical(result.distance, dance.distance(calibration))
 
   // A dance has a goal exactly when it has a bearing, and a distance that rounds to 100 km or less.
   claim (result.goal is not none)
@@ -154,7 +154,7 @@ fn dance_row(
   }
 
   course = dance.course(declination)
-  distance = report.distance_of(dance, calibration)
+  distance = dance.distance(calibration)
   DanceRow {
     name: dance.name,
     start: dance.start,
@@ -167,7 +167,7 @@ fn dance_row(
     },
     lines: dance.accepted.map(run => run.line),
     rejected,
-    notes: report.notes(dance, calibration),
+    notes: notes.about(dance, calibration),
   }
 }
 

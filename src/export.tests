@@ -5,6 +5,7 @@ import unicode
 import ./compass { Bearing }
 import ./fixtures { greenwich, header, noon }
 import ./reader
+import ./report
 import ./samples { Filming, Sample, rows_under }
 import ./stray_quotes { StrayQuoteError }
 

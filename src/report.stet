@@ -4,14 +4,9 @@ import unicode
 import ./calibration { Calibration, Distance }
 import ./compass { Bearing, Declination }
 import ./dances { Dance, Decoded, Reason, Rejection, RunFigures }
+import ./notes
 
 const blank = "-"
-const sun_was_down = "the sun was down: check the times' offsets and the hive's location"
-const sun_was_overhead = "the sun was nearly overhead, so its azimuth is unreliable"
-const rough_distance = "rough distance: the duration is outside the calibration"
-const no_distance = "no distance: the duration is too far outside the calibration"
-const narrow_lead = "narrow lead: the opposite direction has only one run fewer"
-const long_pause = "long pause: these runs may be from more than one dance"
 const magnetic_notice = "Bearings are from magnetic north.\n"
 
 fn bearing_text(bearing: Bearing) -> Text { "{bearing}° {compass.nearest_point(bearing).label}" }
@@ -41,18 +36,9 @@ fn distance_text(distance: Distance) -> Text {
   }
 }
 
-pub fn distance_of(dance: Dance, calibration: Calibration?) -> Distance? {
-  claim match (calibration, dance.mean_duration()) {
-    (some(points), some(seconds)) => result is some(found) and found == points.distance(seconds)
-    else => result is none
-  }
-
-  (try calibration).distance(try dance.mean_duration())
-}
-
 fn dance_row(dance: Dance, calibration: Calibration?, declination: Declination?) -> List<Text> {
   // A distance from outside the calibration is marked in the dance's row.
-  claim if distance_of(dance, calibration) is some(:extrapolated(_)) { result[4].starts_with("~") }
+  claim if dance.distance(calibration) is some(:extrapolated(_)) { result[4].starts_with("~") }
 
   // Its bearing allows for the declination.
   claim if dance.course(declination) is some(found) { result[1] == bearing_text(found.bearing) }
@@ -63,58 +49,14 @@ fn dance_row(dance: Dance, calibration: Calibration?, declination: Declination?)
     course.map(found => bearing_text(found.bearing)) else blank,
     course.map(found => "{found.spread.to_fixed(0)}°") else blank,
     dance.mean_duration().map(seconds => "{seconds.to_fixed(2)} s") else blank,
-    distance_of(dance, calibration).map(distance_text) else blank,
+    dance.distance(calibration).map(distance_text) else blank,
     "{dance.accepted.size}",
     or_blank(dance.accepted.map(run => "{run.line}").join(" ")),
   ]
 }
 
-fn uneven_durations(line: Int) -> Text {
-  "uneven durations: line {line} is over three times the median"
-}
-
-// Explains what's missing from a dance's row, or shouldn't be trusted.
-pub fn notes(dance: Dance, calibration: Calibration?) -> List<Text> {
-  // A dance is said to be outside the calibration exactly when it is.
-  claim result.has(rough_distance) == (distance_of(dance, calibration) is some(:extrapolated(_)))
-  claim result.has(no_distance) == (distance_of(dance, calibration) is some(:unknown))
-
-  // One accepted run beyond either limit is enough for a note, and nothing else gives one.
-  claim result.has(sun_was_down) == dance.accepted.any(run => run.sun.elevation < -0.833)
-  claim result.has(sun_was_overhead) == dance.accepted.any(run => run.sun.elevation > 85.0)
-
-  claim result.has(narrow_lead)
-    == (dance.accepted.size >= 3 and dance.accepted.size - dance.reversed_runs == 1)
-  claim result.has(long_pause) == dance.has_long_pause
-  claim match dance.overlong_line() {
-    some(line) => result.last() == uneven_durations(line)
-    none => not result.any(note => note.starts_with("uneven"))
-  }
-
-  var found = List<Text>()
-  if not dance.has_bearing() {
-    found.push("no bearing: fewer than {dances.min_runs_for_bearing} runs were accepted")
-  } else if not dance.has_majority() {
-    found.push("weak bearing: half or more of the runs disagree with it")
-  }
-
-  if dance.accepted.any(run => run.sun.has_set()) { found.push(sun_was_down) }
-  if dance.accepted.any(run => run.sun.is_nearly_overhead()) { found.push(sun_was_overhead) }
-
-  match distance_of(dance, calibration) {
-    some(:extrapolated(_)) => found.push(rough_distance)
-    some(:unknown) => found.push(no_distance)
-    some(:calibrated(_)) | none => {}
-  }
-
-  if dance.has_narrow_lead() { found.push(narrow_lead) }
-  if dance.has_long_pause { found.push(long_pause) }
-  if dance.overlong_line() is some(line) { found.push(uneven_durations(line)) }
-  found
-}
-
 fn note_rows(dance: Dance, calibration: Calibration?) -> List<List<Text>> {
-  notes(dance, calibration).map(note => [dance.name, note])
+  notes.about(dance, calibration).map(note => [dance.name, note])
 }
 
 fn rejection_row(rejection: Rejection, declination: Declination?) -> List<Text> {
