@@ -53,6 +53,16 @@ pub type Reason =
   | outlier(RunFigures)
   | undecided(RunFigures)
 
+// The verdict as every format spells it.
+pub fn Reason.word(self) -> Str {
+  match self {
+    :unreadable(_) => "unreadable"
+    :reversed(_) => "reversed"
+    :outlier(_) => "outlier"
+    :undecided(_) => "undecided"
+  }
+}
+
 pub data Rejection { line: Int, dance: Text, reason: Reason }
 
 // The dances are in the order that they first appear, and the rejections are in order of line.

@@ -25,13 +25,6 @@ fn bearing_name(declination: Declination?) -> Str {
   if declination is none { "bearing" } else { "magnetic_bearing" }
 }
 
-table reason_name(reason: Reason) -> Str {
-  :unreadable(_) => "unreadable"
-  :reversed(_)   => "reversed"
-  :outlier(_)    => "outlier"
-  :undecided(_)  => "undecided"
-}
-
 type Verdict = accepted(RunFigures) | rejected(Reason)
 
 data RunRow { line: Int, dance: Str, verdict: Verdict }
@@ -103,9 +96,9 @@ fn RunRow.cells(self, declination: Declination?) -> List<Text> {
   details: List<Text> = match @verdict {
     :accepted(run) => figure_cells(run, declination) + ["accepted", ""]
     :rejected(reason) => match reason {
-      :unreadable(problem) => ["", "", "", "", reason_name(reason), problem.message]
+      :unreadable(problem) => ["", "", "", "", reason.word(), problem.message]
       :reversed(run) | :outlier(run) | :undecided(run) =>
-        figure_cells(run, declination) + [reason_name(reason), ""]
+        figure_cells(run, declination) + [reason.word(), ""]
     }
   }
 
@@ -271,7 +264,7 @@ fn DanceRow.value(self, column: Column) -> Value? {
     :longitude => :literal("{try @goal?.longitude}")
     :runs => :literal("{@lines.size}")
     :lines => :numbers(@lines)
-    :rejected => :words(@rejected.map(run => "{run.line}:{reason_name(run.reason)}"))
+    :rejected => :words(@rejected.map(run => "{run.line}:{run.reason.word()}"))
     :notes => :sentences(@notes)
   }
 }

@@ -16,11 +16,12 @@ fn run_bearing(run: RunFigures, declination: Declination?) -> Text {
 }
 
 fn reason_text(reason: Reason, declination: Declination?) -> Text {
+  word = reason.word()
   match reason {
-    :unreadable(problem) => "unreadable: {problem.message}"
-    :reversed(run) => "reversed: points {run_bearing(run, declination)}, opposite to its dance"
-    :outlier(run) => "outlier: points {run_bearing(run, declination)}, off its dance's line"
-    :undecided(run) => "undecided: points {run_bearing(run, declination)}, and no direction leads"
+    :unreadable(problem) => "{word}: {problem.message}"
+    :reversed(run) => "{word}: points {run_bearing(run, declination)}, opposite to its dance"
+    :outlier(run) => "{word}: points {run_bearing(run, declination)}, off its dance's line"
+    :undecided(run) => "{word}: points {run_bearing(run, declination)}, and no direction leads"
   }
 }
 
