@@ -111,6 +111,9 @@ pub fn runs_csv(decoded: Decoded, declination: Declination?) -> Text {
   text
 }
 
+// What the user says of the place, which gives a dance its bearing, its distance and its goal.
+pub data Site { hive: Location, calibration: Calibration?, declination: Declination? }
+
 // A row of csv, or a feature of geojson. The one with no name is for the runs that have no dance.
 data DanceRow {
   name: Text? = none,
@@ -124,15 +127,9 @@ data DanceRow {
   notes: List<Text> = [],
 }
 
-fn dance_row(
-  dance: Dance,
-  take rejected: List<Rejection>,
-  hive: Location,
-  calibration: Calibration?,
-  declination: Declination?,
-) -> DanceRow {
+fn dance_row(dance: Dance, take rejected: List<Rejection>, site: Site) -> DanceRow {
   claim result.start == dance.start
-  claim identical(result.distance, dance.distance(calibration))
+  claim identical(result.distance, dance.distance(site.calibration))
 
   // A dance has a goal exactly when it has a bearing, and a distance that rounds to 100 km or less.
   claim (result.goal is not none)
@@ -141,13 +138,13 @@ fn dance_row(
       and meters < 100_000.5)
 
   // The bearing allows for the declination, and the goal comes from that same bearing.
-  claim identical(result.course, dance.course(declination))
+  claim identical(result.course, dance.course(site.declination))
   claim if result.course is some(course) and result.distance is some(length) {
-    result.goal == goal.find(hive, course.bearing, declination, length)
+    result.goal == goal.find(site.hive, course.bearing, site.declination, length)
   }
 
-  course = dance.course(declination)
-  distance = dance.distance(calibration)
+  course = dance.course(site.declination)
+  distance = dance.distance(site.calibration)
   DanceRow {
     name: dance.name,
     start: dance.start,
@@ -155,25 +152,20 @@ fn dance_row(
     duration: dance.mean_duration(),
     distance,
     goal: match (course, distance) {
-      (some(Course { bearing, .. }), some(length)) => goal.find(hive, bearing, declination, length)
+      (some(Course { bearing, .. }), some(length)) =>
+        goal.find(site.hive, bearing, site.declination, length)
       else => none
     },
     lines: dance.accepted.map(run => run.line),
     rejected,
-    notes: notes.about(dance, calibration),
+    notes: notes.about(dance, site.calibration),
   }
 }
 
 // A declination changes nothing in a dance's row but the bearing and the goal's position.
-pub proof fn declination_only_turns(
-  dance: Dance,
-  rejected: List<Rejection>,
-  hive: Location,
-  calibration: Calibration?,
-  declination: Declination,
-) {
-  claim if dance_row(dance, rejected, hive, calibration, none) returns plain {
-    if dance_row(dance, rejected, hive, calibration, declination) returns magnetic {
+pub proof fn declination_only_turns(dance: Dance, rejected: List<Rejection>, site: Site) {
+  claim if dance_row(dance, rejected, Site { ..site, declination: none }) returns plain {
+    if dance_row(dance, rejected, site) returns magnetic {
       identical(magnetic, DanceRow { ..plain, course: magnetic.course, goal: magnetic.goal })
         and identical(magnetic.course?.spread, plain.course?.spread)
         and (magnetic.goal is none) == (plain.goal is none)
@@ -181,12 +173,7 @@ pub proof fn declination_only_turns(
   }
 }
 
-fn dance_rows(
-  decoded: Decoded,
-  hive: Location,
-  calibration: Calibration?,
-  declination: Declination?,
-) -> List<DanceRow> {
+fn dance_rows(decoded: Decoded, site: Site) -> List<DanceRow> {
   // Each dance has a row, in the table's order, with its own accepted and rejected runs.
   claim result.size >= decoded.dances.size and every i in 0..decoded.dances.size {
     result[i].name == decoded.dances[i].name
@@ -205,9 +192,8 @@ fn dance_rows(
   }
 
   by_dance = decoded.rejected.group_by(run => run.dance)
-  var rows = decoded.dances.map(dance => {
-    dance_row(dance, by_dance.get(dance.name) else [], hive, calibration, declination)
-  })
+  var rows =
+    decoded.dances.map(dance => { dance_row(dance, by_dance.get(dance.name) else [], site) })
 
   if by_dance.get("") is some(rejected) { rows.push(DanceRow { rejected }) }
   rows
@@ -279,14 +265,9 @@ fn csv_text(value: Value?) -> Text {
   }
 }
 
-pub fn dances_csv(
-  decoded: Decoded,
-  hive: Location,
-  calibration: Calibration?,
-  declination: Declination?,
-) -> Text {
-  var text = csv_line(Column.all.map(column => "{column.title(declination)}"))
-  for row in dance_rows(decoded, hive, calibration, declination) {
+pub fn dances_csv(decoded: Decoded, site: Site) -> Text {
+  var text = csv_line(Column.all.map(column => "{column.title(site.declination)}"))
+  for row in dance_rows(decoded, site) {
     text.add(csv_line(Column.all.map(column => csv_text(row.value(column)))))
   }
 
@@ -325,16 +306,11 @@ fn DanceRow.feature(self, declination: Declination?) -> Text {
     .finish()
 }
 
-pub fn geojson(
-  decoded: Decoded,
-  hive: Location,
-  calibration: Calibration?,
-  declination: Declination?,
-) -> Text {
+pub fn geojson(decoded: Decoded, site: Site) -> Text {
   var text = `{"type":"FeatureCollection","features":[`
-  for index, row in dance_rows(decoded, hive, calibration, declination) {
+  for index, row in dance_rows(decoded, site) {
     text.add(if index == 0 { "\n" } else { ",\n" })
-    text.add(row.feature(declination))
+    text.add(row.feature(site.declination))
   }
 
   text + "\n]\}\n"

@@ -9,6 +9,8 @@ import ./report
 import ./samples { Filming, Sample, rows_under }
 import ./stray_quotes { StrayQuoteError }
 
+const plain_site = Site { hive: greenwich.hive, calibration: none, declination: none }
+
 fn decode(rows: Str) -> Decoded { dances.decode(reader.parse(header + rows), greenwich) }
 
 // Returns the cells of each row below the header.
@@ -16,19 +18,19 @@ fn records(text: Str) -> List<List<Text>> { copy csv.rows(text, ',')[1..] }
 
 test "a file with no runs gives just the header, or a collection's first and last lines" {
   expect runs_csv(decode(""), none) == "line,dance,time,bearing,point,duration,verdict,problem\n"
-  expect dances_csv(decode(""), greenwich.hive, none, none)
+  expect dances_csv(decode(""), plain_site)
     == "dance,start,bearing,point,spread,duration,distance,rough,latitude,longitude,runs,lines,"
       + "rejected,notes\n"
-  expect geojson(decode(""), greenwich.hive, none, none).lines()
+  expect geojson(decode(""), plain_site).lines()
     == [`{"type":"FeatureCollection","features":[`, `]}`]
 }
 
 test "a declination renames the bearing even if it's 0, or there are no runs" {
   expect runs_csv(decode(""), 0.0)
     == "line,dance,time,magnetic_bearing,point,duration,verdict,problem\n"
-  expect dances_csv(decode(""), greenwich.hive, none, 0.0)
+  expect dances_csv(decode(""), Site { ..plain_site, declination: 0.0 })
     .starts_with("dance,start,magnetic_bearing,point,")
-  expect geojson(decode("x"), greenwich.hive, none, 0.0)
+  expect geojson(decode("x"), Site { ..plain_site, declination: 0.0 })
     .contains(`"start":null,"magnetic_bearing":null,"point":null,`)
 }
 
@@ -49,13 +51,11 @@ test "a time is in UTC, and its fraction is dropped and never rounded" {
 
   decoded = decode("a,{written},0,1")
   expect records(runs_csv(decoded, none))[0][2] == printed
-  expect records(dances_csv(decoded, greenwich.hive, none, none))[0][1] == printed
+  expect records(dances_csv(decoded, plain_site))[0][1] == printed
 }
 
 test "a dance's notes are joined in the table's order" {
-  expect records(
-    dances_csv(decode("a,{noon},0,1\na,{noon},0,4"), greenwich.hive, none, none)
-  )[0][13]
+  expect records(dances_csv(decode("a,{noon},0,1\na,{noon},0,4"), plain_site))[0][13]
     == "no bearing: fewer than 3 runs were accepted; "
       + "uneven durations: line 3 is over three times the median"
 }
@@ -65,11 +65,10 @@ fn expect_name_back(name: Str) {
   decoded = decode("{row},1\n{row},NaN")
   expect records(runs_csv(decoded, none)).map(cells => (cells.size, cells[1]))
     == [(8, "{name}"), (8, "{name}")]
-  expect records(dances_csv(decoded, greenwich.hive, none, none))
-      .map(cells => (cells.size, cells[0]))
+  expect records(dances_csv(decoded, plain_site)).map(cells => (cells.size, cells[0]))
     == [(14, "{name}")]
 
-  map = geojson(decoded, greenwich.hive, none, none)
+  map = geojson(decoded, plain_site)
   expect map.lines().size == 3
   expect json.parse(map).at("features").item(0).at("properties").at("dance").text() == name
 }
@@ -122,11 +121,11 @@ fn Outputs.new(
   // A row of one cell is a run with no dance.
   rows = samples.map(sample => if sample.delay % 7 == 6 { "x" } else { sample.row(filming) })
   decoded = dances.decode(reader.parse(header + rows.join("\n")), filming.setup)
-  (hive, calibration) = (filming.setup.hive, Calibration.read(scale.points))
+  site = Site { hive: filming.setup.hive, calibration: Calibration.read(scale.points), declination }
   Outputs {
-    table: report.render(decoded, calibration, declination),
-    dances: records(dances_csv(decoded, hive, calibration, declination)),
-    geojson: geojson(decoded, hive, calibration, declination),
+    table: report.render(decoded, site.calibration, declination),
+    dances: records(dances_csv(decoded, site)),
+    geojson: geojson(decoded, site),
     runs: records(runs_csv(decoded, declination)),
   }
 }

@@ -85,10 +85,11 @@ fn main() -> u8 {
 
   hive = sun.Location { latitude: options.latitude, longitude: options.longitude }
   decoded = dances.decode(input, dances.Setup { hive, tilt: options.tilt })
+  site = export.Site { hive, calibration: options.calibration, declination: options.declination }
   output = match options.format {
     :table => report.render(decoded, options.calibration, options.declination)
-    :csv => export.dances_csv(decoded, hive, options.calibration, options.declination)
-    :geojson => export.geojson(decoded, hive, options.calibration, options.declination)
+    :csv => export.dances_csv(decoded, site)
+    :geojson => export.geojson(decoded, site)
     :runs => export.runs_csv(decoded, options.declination)
   }
 
