@@ -3,9 +3,9 @@ import unicode
 
 pub type Amount = F64 where 0.0 <= it <= F64.max_value()
 
-data Point { seconds: Amount, meters: Amount }
+data CalibrationPoint { seconds: Amount, meters: Amount }
 
-pub type Calibration { points: List<Point> } where points.size >= 2 and is_rising(points)
+pub type Calibration { points: List<CalibrationPoint> } where points.size >= 2 and is_rising(points)
 
 pub type Distance =
   | calibrated(Amount)    // The duration is within the calibration's points.
@@ -19,7 +19,7 @@ pub fn Distance.meters(self) -> Amount? {
   }
 }
 
-fn is_rising(points: [Point]) -> Bool {
+fn is_rising(points: [CalibrationPoint]) -> Bool {
   every i in 1..points.size {
     points[i - 1].seconds < points[i].seconds and points[i - 1].meters < points[i].meters
   }
@@ -28,9 +28,9 @@ fn is_rising(points: [Point]) -> Bool {
 // Adding 0 turns -0 into 0, so that no distance is printed with a minus sign.
 fn parse_amount(text: Str) -> Amount? { Amount.of((try unicode.trim(text).to_float()) + 0.0) }
 
-fn parse_point(text: Str) -> Point? {
+fn parse_point(text: Str) -> CalibrationPoint? {
   (seconds, meters) = text.cut('=')
-  Point { seconds: try parse_amount(seconds), meters: try parse_amount(try meters) }
+  CalibrationPoint { seconds: try parse_amount(seconds), meters: try parse_amount(try meters) }
 }
 
 pub Calibration is Shown {
@@ -43,7 +43,7 @@ pub Calibration is FromText {
   misfit = "needs two or more SECONDS=METERS that rise together, as in 0.4=100,1.7=1000"
 
   fn read(text: Str) -> Calibration? {
-    var points = List<Point>()
+    var points = List<CalibrationPoint>()
     for part in text.split(',') { points.push(try parse_point(part)) }
     points.sort_by(point => point.seconds)
     if points.size < 2 or not is_rising(points) { return none }
@@ -52,19 +52,19 @@ pub Calibration is FromText {
 }
 
 // Returns the two points around `seconds`, or the two nearest if it's beyond an end.
-fn Calibration.segment(self, seconds: F64) -> (Point, Point) {
+fn Calibration.segment(self, seconds: F64) -> (CalibrationPoint, CalibrationPoint) {
   inner = @points[1..@points.size - 1]
   start = inner.partition_point(point => point.seconds <= seconds)
   (@points[start], @points[start + 1])
 }
 
-fn along_line(near: Point, far: Point, seconds: F64) -> F64 {
+fn along_line(near: CalibrationPoint, far: CalibrationPoint, seconds: F64) -> F64 {
   fraction = (seconds - near.seconds) / (far.seconds - near.seconds)
   near.meters + fraction * (far.meters - near.meters)
 }
 
 // Rounding mustn't carry the distance past either point, or lose it to an overflow.
-fn interpolate(near: Point, far: Point, seconds: F64) -> Amount {
+fn interpolate(near: CalibrationPoint, far: CalibrationPoint, seconds: F64) -> Amount {
   if seconds >= far.seconds { return far.meters }
   if seconds <= near.seconds { return near.meters }
   along_line(near, far, seconds).max_ignoring_nan(near.meters).min_ignoring_nan(far.meters)
@@ -90,7 +90,7 @@ pub fn Calibration.distance(self, seconds: F64) -> Distance {
   :extrapolated(Amount.of(along_line(near, far, seconds)) else return :unknown)
 }
 
-proof fn later_points_are_higher(points: [Point]) {
+proof fn later_points_are_higher(points: [CalibrationPoint]) {
   require every i in 1..points.size {
     points[i - 1].seconds < points[i].seconds and points[i - 1].meters < points[i].meters
   }

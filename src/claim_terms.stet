@@ -93,7 +93,11 @@ spec fn is_justified(rejection: Rejection, input: [Run], setup: Setup, dances: [
 
 // These weigh a dance's accepted runs against those that it rejected.
 
-spec fn count_fitting(directions: [Direction], heading: Direction?, wanted: consensus.Fit) -> Int {
+spec fn count_with_verdict(
+  directions: [Direction],
+  heading: Direction?,
+  wanted: consensus.Fit,
+) -> Int {
   agreed = heading else return 0
   directions.count(direction => consensus.fit(direction, agreed) == wanted)
 }
@@ -109,7 +113,7 @@ spec fn count_outliers(rejected: [Rejection], name: Str) -> Int {
 // A dance that accepts no runs doesn't call any reversed or an outlier either.
 spec fn outnumbers(accepted: Int, rivals: Int) -> Bool { rivals == 0 or accepted > rivals }
 
-spec fn leads(dance: Dance, rejected: [Rejection]) -> Bool {
+spec fn outnumbers_its_rejections(dance: Dance, rejected: [Rejection]) -> Bool {
   outnumbers(dance.accepted.size, count_reversed(rejected, dance.name))
     and outnumbers(dance.accepted.size, count_outliers(rejected, dance.name))
 }

@@ -13,23 +13,23 @@ pub type Declination = F64 where -180.0 <= it <= 180.0, "has to be from -180 to 
 pub type Bearing = Int where 0 <= it <= 359
 
 // The angles are in half degrees, since the points are 22.5° apart.
-pub table Point | label: Str | half_degrees: Int {
-  n             | "N"        | 0
-  nne           | "NNE"      | 45
-  ne            | "NE"       | 90
-  ene           | "ENE"      | 135
-  e             | "E"        | 180
-  ese           | "ESE"      | 225
-  se            | "SE"       | 270
-  sse           | "SSE"      | 315
-  s             | "S"        | 360
-  ssw           | "SSW"      | 405
-  sw            | "SW"       | 450
-  wsw           | "WSW"      | 495
-  w             | "W"        | 540
-  wnw           | "WNW"      | 585
-  nw            | "NW"       | 630
-  nnw           | "NNW"      | 675
+pub table CompassPoint | label: Str | half_degrees: Int {
+  n                    | "N"        | 0
+  nne                  | "NNE"      | 45
+  ne                   | "NE"       | 90
+  ene                  | "ENE"      | 135
+  e                    | "E"        | 180
+  ese                  | "ESE"      | 225
+  se                   | "SE"       | 270
+  sse                  | "SSE"      | 315
+  s                    | "S"        | 360
+  ssw                  | "SSW"      | 405
+  sw                   | "SW"       | 450
+  wsw                  | "WSW"      | 495
+  w                    | "W"        | 540
+  wnw                  | "WNW"      | 585
+  nw                   | "NW"       | 630
+  nnw                  | "NNW"      | 675
 }
 
 // Rounds to the nearest degree. It wraps after rounding, so that 359.7° is 0 and not 360.
@@ -45,15 +45,15 @@ pub fn true_degrees(bearing: Bearing, declination: Declination?) -> F64 {
 }
 
 // How far a point is from a bearing, by the shorter way around.
-spec fn half_degrees_between(bearing: Int, point: Point) -> Int {
+spec fn half_degrees_between(bearing: Int, point: CompassPoint) -> Int {
   apart = (2 * bearing - point.half_degrees).abs()
   min(apart, 720 - apart)
 }
 
-pub fn nearest_point(bearing: Bearing) -> Point {
-  claim every other: Point {
+pub fn nearest_point(bearing: Bearing) -> CompassPoint {
+  claim every other: CompassPoint {
     other == result or half_degrees_between(bearing, result) < half_degrees_between(bearing, other)
   }
 
-  Point.all[(bearing * 16 + 180) / 360 % 16]
+  CompassPoint.all[(bearing * 16 + 180) / 360 % 16]
 }

@@ -51,7 +51,7 @@ fn axis(directions: [Direction]) -> Direction? {
 }
 
 // Returns the mean of the directions that agree with a heading.
-pub fn center_of(directions: [Direction], heading: Direction) -> Direction? {
+fn center_of(directions: [Direction], heading: Direction) -> Direction? {
   mean(directions.filter(direction => fit(direction, heading) == :agrees))
 }
 

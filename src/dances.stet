@@ -113,7 +113,9 @@ fn has_long_pause(candidates: [AimedRun]) -> Bool {
 
 // Returns a dance of the runs that agree, and the rejections of the others.
 fn sift(name: Str, candidates: [AimedRun]) -> (Dance, List<Rejection>) {
-  claim result.0.name == name and is_sifted_from(candidates, result.0) and leads(result.0, result.1)
+  claim result.0.name == name
+    and is_sifted_from(candidates, result.0)
+    and outnumbers_its_rejections(result.0, result.1)
   claim result.0.reversed_runs == count_reversed(result.1, name)
   claim result.0.has_long_pause == pauses(candidates)
   claim is_earliest(result.0.start, candidates)
@@ -132,9 +134,11 @@ fn sift(name: Str, candidates: [AimedRun]) -> (Dance, List<Rejection>) {
   for at, run in candidates {
     invariant identical(accepted, candidates[..at].filter(other => agrees(other, heading)))
     invariant identical(accepted.map(other => other.direction), agreeing(directions[..at], heading))
-    invariant accepted.size == count_fitting(directions[..at], heading, :agrees)
-    invariant count_reversed(rejected, name) == count_fitting(directions[..at], heading, :reversed)
-    invariant count_outliers(rejected, name) == count_fitting(directions[..at], heading, :outlier)
+    invariant accepted.size == count_with_verdict(directions[..at], heading, :agrees)
+    invariant count_reversed(rejected, name)
+      == count_with_verdict(directions[..at], heading, :reversed)
+    invariant count_outliers(rejected, name)
+      == count_with_verdict(directions[..at], heading, :outlier)
     invariant every rejection in rejected {
       rejection.dance == name and is_misfit_in(candidates, heading, rejection)
     }
@@ -237,7 +241,7 @@ pub fn decode(input: [Run], setup: Setup) -> Decoded {
   claim every rejection in result.rejected { is_justified(rejection, input, setup, result.dances) }
 
   // A dance follows more runs than it points away from, and more than it sets aside as outliers.
-  claim every dance in result.dances { leads(dance, result.rejected) }
+  claim every dance in result.dances { outnumbers_its_rejections(dance, result.rejected) }
 
   // A dance's count of reversed runs is the number in the rejected list.
   claim every dance in result.dances {
@@ -270,7 +274,7 @@ pub fn decode(input: [Run], setup: Setup) -> Decoded {
     }
 
     invariant every rejection in rejected { is_justified(rejection, input, setup, dances) }
-    invariant every dance in dances { leads(dance, rejected) }
+    invariant every dance in dances { outnumbers_its_rejections(dance, rejected) }
     invariant every dance in dances { dance.reversed_runs == count_reversed(rejected, dance.name) }
     invariant every i in at..groups.size {
       count_reversed(rejected, groups[i].key) == 0 and count_outliers(rejected, groups[i].key) == 0

@@ -192,9 +192,7 @@ fn dance_rows(decoded: Decoded, site: Site) -> List<DanceRow> {
   }
 
   by_dance = decoded.rejected.group_by(run => run.dance)
-  var rows =
-    decoded.dances.map(dance => { dance_row(dance, by_dance.get(dance.name) else [], site) })
-
+  var rows = decoded.dances.map(dance => dance_row(dance, by_dance.get(dance.name) else [], site))
   if by_dance.get("") is some(rejected) { rows.push(DanceRow { rejected }) }
   rows
 }

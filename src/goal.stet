@@ -8,17 +8,17 @@ const longest_flight = 100_000.0
 
 // Five decimals of a degree keep a goal within 0.79 m.
 type Degrees = Decimal(5)
-pub type Latitude = Degrees where -90 <= it <= 90
-pub type Longitude = Degrees where -180 <= it < 180
+pub type RoundedLatitude = Degrees where -90 <= it <= 90
+pub type RoundedLongitude = Degrees where -180 <= it < 180
 
-pub data Goal { latitude: Latitude, longitude: Longitude }
+pub data Goal { latitude: RoundedLatitude, longitude: RoundedLongitude }
 
 fn rounded(degrees: F64) -> Degrees {
   Degrees.from_float(degrees, :half_up) else panic("an angle is finite")
 }
 
 // This comes after rounding, so that 179.999999° is -180 and not 180.
-fn wrapped(longitude: Degrees) -> Longitude {
+fn wrapped(longitude: Degrees) -> RoundedLongitude {
   if longitude >= 180 { return longitude - 360 }
   if longitude < -180 { longitude + 360 } else { longitude }
 }

@@ -19,34 +19,34 @@ test "$(grep -c '210° SSW .* 1.50 s  *1000 m' out)" = 50001
 test "$(grep -c 'reversed:' out)" = 200000
 test "$(grep -c 'outlier:' out)" = 100000
 
-export_as() {
+decode_as() {
   "$PROGRAM" runs.csv --latitude 51.5 --longitude 0 --calibration 1=500,2=1500 --format "$@" > out
 }
 
-export_as csv
+decode_as csv
 test "$(wc -l < out)" -eq 50002
 test "$(grep -c ',210,SSW,.*,1.50,1000,false,51.49221,-0.00722,' out)" = 50001
 test "$(grep -o ':reversed' out | wc -l)" -eq 200000
 
-export_as geojson
+decode_as geojson
 test "$(wc -l < out)" -eq 50003
 test "$(grep -cF '"coordinates":[-0.00722,51.49221]' out)" = 50001
 test "$(grep -o ':outlier' out | wc -l)" -eq 100000
 
-export_as runs
+decode_as runs
 test "$(awk -F, 'NR > 1 && $1 == NR' out | wc -l)" -eq 1000000
 test "$(grep -c ',accepted,$' out)" = 700000
 
-export_as table --declination 12
+decode_as table --declination 12
 test "$(tail -n 1 out)" = "Bearings are from magnetic north."
 test "$(grep -c '198° SSW .* 1.50 s  *1000 m' out)" = 50001
 test "$(grep -c 'outlier: points 288° WNW' out)" = 100000
 
-export_as csv --declination 12
+decode_as csv --declination 12
 test "$(grep -c ',198,SSW,.*,1.50,1000,false,51.49221,-0.00722,' out)" = 50001
 
-export_as geojson --declination 12
+decode_as geojson --declination 12
 test "$(grep -c '\[-0.00722,51.49221\].*"magnetic_bearing":198,' out)" = 50001
 
-export_as runs --declination 12
+decode_as runs --declination 12
 test "$(grep -c ',288,WNW,1.50,outlier,$' out)" = 100000
