@@ -4,9 +4,12 @@ import json
 import unicode
 import ./compass { Bearing }
 import ./fixtures { greenwich, header, noon }
+import ./printed {
+  TableDance, TableNote, TableRejection, dances_in, line_numbers, notes_in, rejections_in,
+}
 import ./reader
 import ./report
-import ./samples { Filming, Sample, rows_under }
+import ./samples { Filming, Sample }
 import ./stray_quotes { StrayQuoteError }
 
 const plain_site = Site { hive: greenwich.hive, calibration: none, declination: none }
@@ -142,29 +145,29 @@ test "csv has the table's dances, figures and notes" (
   declination: Declination?,
 ) {
   outputs = Outputs(samples, filming, scale, declination)
-  var figures = List<List<Text>>(), notes = List<List<Text>>()
+  var figures = List<TableDance>(), explained = List<TableNote>()
   for cells in outputs.dances {
     [name, _, bearing, point, spread, duration, distance, rough, _, _, count, lines, _, noted] =
       cells[..] else panic("a row has 14 cells")
     if name.is_empty() { continue }
     expect if distance.is_empty() { rough == "" } else { rough is "true" | "false" }
-    figures.push([
-      name,
-      with_unit(bearing, "° {point}"),
-      with_unit(spread, "°"),
-      with_unit(duration, " s"),
-      with_unit(if rough == "true" { "~{distance}" } else { distance }, " m"),
-      count,
-      with_unit(lines, ""),
-    ])
+    figures.push(TableDance {
+      dance: name,
+      bearing: with_unit(bearing, "° {point}"),
+      spread: with_unit(spread, "°"),
+      duration: with_unit(duration, " s"),
+      distance: with_unit(if rough == "true" { "~{distance}" } else { distance }, " m"),
+      runs: count,
+      lines: with_unit(lines, ""),
+    })
 
     for note in noted.split_text("; ") {
-      if not note.is_empty() { notes.push([name, note]) }
+      if not note.is_empty() { explained.push(TableNote { dance: name, note }) }
     }
   }
 
-  expect figures == rows_under("Dances", outputs.table)
-  expect notes == rows_under("Notes", outputs.table)
+  expect figures == dances_in(outputs.table)
+  expect explained == notes_in(outputs.table)
 }
 
 test "runs has each run once, with its own figures and the table's verdict" (
@@ -172,7 +175,7 @@ test "runs has each run once, with its own figures and the table's verdict" (
   filming: Filming,
 ) {
   outputs = Outputs(samples, filming, :absent)
-  rejected = rows_under("Rejected runs", outputs.table)
+  rejected = rejections_in(outputs.table)
   expect outputs.runs.size == samples.size
   for index, cells in outputs.runs {
     [line, name, filmed, bearing, point, duration, verdict, problem] =
@@ -180,9 +183,10 @@ test "runs has each run once, with its own figures and the table's verdict" (
     expect line == "{index + 2}"
 
     sample = samples[index]
-    listed = rejected.first_where(row => row[0] == line)
+    listed = rejected.first_where(row => row.line == line)
     if verdict == "unreadable" {
-      expect listed == [line, with_unit(name, ""), "unreadable: {problem}"]
+      expect listed
+        == TableRejection { line, dance: with_unit(name, ""), reason: "unreadable: {problem}" }
       expect [filmed, bearing, point, duration].all(cell => cell.is_empty())
       continue
     }
@@ -191,7 +195,7 @@ test "runs has each run once, with its own figures and the table's verdict" (
     expect time.parse(filmed) == Moment.from_seconds(filming.start + sample.delay)
     expect bearing.to_int() == sample.bearing(filming.truth) and duration == "0.{sample.tenths}0"
     match listed {
-      some(row) => expect row[2].starts_with("{verdict}: points {bearing}° {point},")
+      some(row) => expect row.reason.starts_with("{verdict}: points {bearing}° {point},")
       none => expect verdict == "accepted"
     }
   }
@@ -317,18 +321,20 @@ test "with a declination, each bearing is the one to set on a compass" (
   declination: Declination,
 ) {
   outputs = Outputs(samples, filming, :absent, declination)
-  rejected = rows_under("Rejected runs", outputs.table)
+  rejected = rejections_in(outputs.table)
   for index, cells in outputs.runs {
     [line, _, _, bearing, point, _, verdict, _] = cells[..] else panic("a row has 8 cells")
     if verdict == "unreadable" { continue }
     own = samples[index].bearing(filming.truth) else panic("the run was read")
     expect leads_along(bearing, point, declination, [own])
     expect verdict == "accepted"
-      or rejected.any(row => row[0] == line and row[2].contains(" points {bearing}° {point},"))
+      or rejected.any(
+        row => row.line == line and row.reason.contains(" points {bearing}° {point},")
+      )
   }
 
   for cells in outputs.dances {
-    lines = cells[11].words().filter_map(word => word.to_int())
+    lines = line_numbers(cells[11])
     accepted = lines.filter_map(line => samples[line - 2].bearing(filming.truth))
     expect if lines.size < 3 {
       cells[2] == ""

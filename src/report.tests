@@ -3,8 +3,9 @@ import random
 import tasks
 import ./dances { Setup }
 import ./fixtures { greenwich, header, noon }
+import ./printed { TableDance, dances_in, line_numbers, notes_in, rejections_in }
 import ./reader
-import ./samples { Filming, Sample, rows_under }
+import ./samples { Filming, Sample }
 
 fn report_on(text: Str, setup: Setup) -> Text {
   render(dances.decode(reader.parse(text), setup), Calibration.read("0=0,1=1000"), none)
@@ -14,10 +15,6 @@ fn report_on_rows(rows: [Text], setup: Setup) -> Text { report_on(header + rows.
 
 fn Filming.report(self, samples: [Sample]) -> Text {
   report_on_rows(samples.map(sample => sample.row(self)), @setup)
-}
-
-fn lines_of(dance_cells: [Text]) -> List<Int> {
-  dance_cells[6].words().filter_map(word => word.to_int())
 }
 
 fn number_before(unit: Str, cell: Str) -> F64 {
@@ -39,11 +36,11 @@ fn circular_mean(angles: [F64]) -> F64? {
 test "every run is printed once, beside its own dance" (samples: List<Sample>, filming: Filming) {
   printed = filming.report(samples)
   var seen = List<Text>()
-  for cells in rows_under("Dances", printed) {
-    for line in lines_of(cells) { seen.push("{line} {cells[0]}") }
+  for row in dances_in(printed) {
+    for line in line_numbers(row.lines) { seen.push("{line} {row.dance}") }
   }
 
-  for cells in rows_under("Rejected runs", printed) { seen.push("{cells[0]} {cells[1]}") }
+  for run in rejections_in(printed) { seen.push("{run.line} {run.dance}") }
 
   var expected = List<Text>()
   for index, sample in samples { expected.push("{index + 2} {sample.dance.name}") }
@@ -55,15 +52,15 @@ test "a dance's figures come from just the lines beside it" (
   filming: Filming,
 ) {
   points = "N NNE NE ENE E ESE SE SSE S SSW SW WSW W WNW NW NNW".words().list()
-  for cells in rows_under("Dances", filming.report(samples)) {
-    used = lines_of(cells).map(line => samples[line - 2])
+  for row in dances_in(filming.report(samples)) {
+    used = line_numbers(row.lines).map(line => samples[line - 2])
     if not used.is_empty() {
       seconds = F64(used.sum(sample => sample.tenths)) / 10.0 / F64(used.size)
-      expect (number_before(" s", cells[3]) - seconds).abs() < 0.00501
-      expect (number_before(" m", cells[4]) - seconds * 1000.0).abs() < 0.501
+      expect (number_before(" s", row.duration) - seconds).abs() < 0.00501
+      expect (number_before(" m", row.distance) - seconds * 1000.0).abs() < 0.501
     }
 
-    expect (cells[1] == "-") == (used.size < 3)
+    expect (row.bearing == "-") == (used.size < 3)
     if used.size < 3 { continue }
 
     bearings = used.map(
@@ -72,10 +69,11 @@ test "a dance's figures come from just the lines beside it" (
     mean = circular_mean(bearings) else panic("the accepted runs cancel out")
     var squares = 0.0
     for own in bearings { squares += degrees_apart(own, mean).powi(2) }
-    expect (number_before("°", cells[2]) - (squares / F64(used.size)).sqrt()).abs() < 0.500001
+    expect (number_before("°", row.spread) - (squares / F64(used.size)).sqrt()).abs() < 0.500001
 
-    bearing = number_before("°", cells[1])
-    point = points.find_where(label => cells[1].ends_with(" {label}")) else panic("no such point")
+    bearing = number_before("°", row.bearing)
+    point =
+      points.find_where(label => row.bearing.ends_with(" {label}")) else panic("no such point")
     expect 0.0 <= bearing <= 359.0 and bearing == bearing.round()
     expect degrees_apart(bearing, mean) < 0.500001
     expect degrees_apart(bearing, F64(point) * 22.5) < 11.25
@@ -88,14 +86,14 @@ test "each run's verdict is true of the bearing that's printed for its dance" (
   filming: Filming,
 ) {
   printed = filming.report(samples)
-  rejected = rows_under("Rejected runs", printed)
-  for cells in rows_under("Dances", printed) {
-    if cells[1] == "-" { continue }
+  rejected = rejections_in(printed)
+  for row in dances_in(printed) {
+    if row.bearing == "-" { continue }
     for index, sample in samples {
-      if sample.dance.name != cells[0] { continue }
+      if sample.dance.name != row.dance { continue }
       own = sample.bearing(filming.truth) else continue
-      apart = degrees_apart(F64(own), number_before("°", cells[1]))
-      match rejected.first_where(row => row[0] == "{index + 2}").map(row => row[2]) {
+      apart = degrees_apart(F64(own), number_before("°", row.bearing))
+      match rejected.first_where(run => run.line == "{index + 2}").map(run => run.reason) {
         none => expect apart < 45.500001
         some(reason) if reason.starts_with("reversed") => expect apart > 134.499999
         some(reason) => expect reason.starts_with("outlier") and 44.499999 < apart < 135.500001
@@ -138,9 +136,9 @@ test "each run gets a plain model's verdict, and a rejected one shows its own be
   samples: List<Sample>,
   filming: Filming,
 ) {
-  rejected = rows_under("Rejected runs", filming.report(samples))
+  rejected = rejections_in(filming.report(samples))
   for index, sample in samples {
-    reason = rejected.first_where(cells => cells[0] == "{index + 2}").map(cells => cells[2])
+    reason = rejected.first_where(run => run.line == "{index + 2}").map(run => run.reason)
     bearing = sample.bearing(filming.truth) else {
       expect reason == "unreadable: the angle isn't a number from -360 to 360"
       continue
@@ -156,7 +154,7 @@ test "each run gets a plain model's verdict, and a rejected one shows its own be
 }
 
 fn notes_on(name: Str, printed: Str) -> List<Text> {
-  rows_under("Notes", printed).filter(cells => cells[0] == name).map(cells => cells[1])
+  notes_in(printed).filter(row => row.dance == name).map(row => row.note)
 }
 
 test "a narrow lead is noted just when the report shows one" (
@@ -164,11 +162,11 @@ test "a narrow lead is noted just when the report shows one" (
   filming: Filming,
 ) {
   printed = filming.report(samples)
-  rejected = rows_under("Rejected runs", printed)
-  for cells in rows_under("Dances", printed) {
-    reversed = rejected.count(row => row[1] == cells[0] and row[2].starts_with("reversed"))
-    expect notes_on(cells[0], printed).any(note => note.starts_with("narrow lead"))
-      == (cells[1] != "-" and lines_of(cells).size == reversed + 1)
+  rejected = rejections_in(printed)
+  for row in dances_in(printed) {
+    reversed = rejected.count(run => run.dance == row.dance and run.reason.starts_with("reversed"))
+    expect notes_on(row.dance, printed).any(note => note.starts_with("narrow lead"))
+      == (row.bearing != "-" and line_numbers(row.lines).size == reversed + 1)
   }
 }
 
@@ -177,15 +175,15 @@ test "uneven durations are noted just when the accepted lines show them" (
   filming: Filming,
 ) {
   printed = filming.report(samples)
-  for cells in rows_under("Dances", printed) {
-    lines = lines_of(cells)
+  for row in dances_in(printed) {
+    lines = line_numbers(row.lines)
     tenths = lines.map(line => samples[line - 2].tenths).sorted()
     overlong = lines.first_where(line => {
       own = samples[line - 2].tenths
       own == tenths.last() and own > 3 * tenths[(tenths.size - 1) / 2]
     })
 
-    expect notes_on(cells[0], printed).first_where(note => note.starts_with("uneven"))
+    expect notes_on(row.dance, printed).first_where(note => note.starts_with("uneven"))
       == overlong.map(line => "uneven durations: line {line} is over three times the median")
   }
 }
@@ -194,22 +192,22 @@ test "uneven durations are noted just when the accepted lines show them" (
 fn without_line_number(note: Str, rows: [Text]) -> Text {
   rest = note.strip_prefix("uneven durations: line ") else return note
   line = rest.cut(' ').0.to_int() else panic("the note has a line")
-  note.replace("{line}", rows[line - 2].split(',').list()[3])
+  duration = rows[line - 2].cut_last(',').1 else panic("a row ends with its duration")
+  note.replace("{line}", duration)
 }
 
 // Returns every row of the report, with each line number replaced by that line of the file.
 fn findings(rows: [Text], setup: Setup) -> List<Text> {
   printed = report_on_rows(rows, setup)
-  var found =
-    rows_under("Notes", printed).map(cells => "{cells[0]} | {without_line_number(cells[1], rows)}")
-  for cells in rows_under("Dances", printed) {
-    accepted = lines_of(cells).map(line => rows[line - 2]).sorted()
-    found.push((cells[..6] + accepted).join(" | "))
+  var found = notes_in(printed).map(row => "{row.dance} | {without_line_number(row.note, rows)}")
+  for row in dances_in(printed) {
+    accepted = line_numbers(row.lines).map(line => rows[line - 2]).sorted()
+    found.push("{TableDance { ..row, lines: accepted.join(" | ") }}")
   }
 
-  for cells in rows_under("Rejected runs", printed) {
-    line = cells[0].to_int() else panic("a rejected run has a line")
-    found.push("{rows[line - 2]} | {cells[1]} | {cells[2]}")
+  for run in rejections_in(printed) {
+    line = run.line.to_int() else panic("a rejected run has a line")
+    found.push("{rows[line - 2]} | {run.dance} | {run.reason}")
   }
 
   found.sorted()

@@ -1,4 +1,4 @@
-// Generated runs for the tests of the report and the exports, and a reader of the report's tables.
+// Generated runs for the tests of the report and the exports.
 import time
 import extra/space
 import ./dances { Setup }
@@ -43,12 +43,4 @@ pub fn Sample.row(self, filming: Filming) -> Text {
   })
 
   "{@dance.name},{time.format(filmed)},{angle else "NaN"},0.{@tenths}"
-}
-
-// Returns the cells of each row under a title. Two or more spaces separate the cells.
-pub fn rows_under(title: Str, printed: Str) -> List<List<Text>> {
-  (_, some(rest)) = printed.cut_text("{title}\n") else return []
-  rest.cut_text("\n\n").0.lines()[1..].map(row => {
-    row.split_text("  ").filter(cell => not cell.is_blank()).map(cell => "{cell.trim()}")
-  })
 }

@@ -4,6 +4,7 @@ import server/scenarios { CommandResult, run_command }
 import ../dances { Setup }
 import ../fixtures { at_greenwich, header, noon }
 import ../main { with_tool }
+import ../printed { dances_in }
 import ../samples { Degrees }
 import ../sun_model { UnixSeconds, psa_position }
 
@@ -56,8 +57,8 @@ test "a bee that steers by another algorithm's sun is decoded, at any place, tim
   place = "--latitude {setup.hive.latitude} --longitude {setup.hive.longitude}"
   with_tool(() => {
     output = run_command("{place} --tilt {setup.tilt}", input).stdout
-    cells = output.lines()[2].words().list()
-    expect (cells[1], cells[3]) == ("{truth}°", "0°")
+    row = dances_in(output)[0]
+    expect row.bearing.starts_with("{truth}° ") and row.spread == "0°"
     expect output.ends_with("3 accepted, 0 rejected\n")
   })
 }
