@@ -1,11 +1,11 @@
 // These tests go from a file's text to an export, and read it back as another program would.
-import csv
 import json
 import unicode
 import ./compass { Bearing }
 import ./fixtures { greenwich, header, noon }
 import ./printed {
-  TableDance, TableNote, TableRejection, dances_in, line_numbers, notes_in, rejections_in,
+  CsvDance, CsvRun, TableDance, TableNote, TableRejection, dances_in, line_numbers, notes_in,
+  records, rejections_in,
 }
 import ./reader
 import ./report
@@ -15,9 +15,6 @@ import ./stray_quotes { StrayQuoteError }
 const plain_site = Site { hive: greenwich.hive, calibration: none, declination: none }
 
 fn decode(rows: Str) -> Decoded { dances.decode(reader.parse(header + rows), greenwich) }
-
-// Returns the cells of each row below the header.
-fn records(text: Str) -> List<List<Text>> { copy csv.rows(text, ',')[1..] }
 
 test "a file with no runs gives just the header, or a collection's first and last lines" {
   expect runs_csv(decode(""), none) == "line,dance,time,bearing,point,duration,verdict,problem\n"
@@ -53,12 +50,12 @@ test "a time is in UTC, and its fraction is dropped and never rounded" {
   )
 
   decoded = decode("a,{written},0,1")
-  expect records(runs_csv(decoded, none))[0][2] == printed
-  expect records(dances_csv(decoded, plain_site))[0][1] == printed
+  expect records<CsvRun>(runs_csv(decoded, none))[0].time == printed
+  expect records<CsvDance>(dances_csv(decoded, plain_site))[0].start == printed
 }
 
 test "a dance's notes are joined in the table's order" {
-  expect records(dances_csv(decode("a,{noon},0,1\na,{noon},0,4"), plain_site))[0][13]
+  expect records<CsvDance>(dances_csv(decode("a,{noon},0,1\na,{noon},0,4"), plain_site))[0].notes
     == "no bearing: fewer than 3 runs were accepted; "
       + "uneven durations: line 3 is over three times the median"
 }
@@ -66,10 +63,8 @@ test "a dance's notes are joined in the table's order" {
 fn expect_name_back(name: Str) {
   row = "\"{name.replace("\"", "\"\"")}\",{noon},0"
   decoded = decode("{row},1\n{row},NaN")
-  expect records(runs_csv(decoded, none)).map(cells => (cells.size, cells[1]))
-    == [(8, "{name}"), (8, "{name}")]
-  expect records(dances_csv(decoded, plain_site)).map(cells => (cells.size, cells[0]))
-    == [(14, "{name}")]
+  expect records<CsvRun>(runs_csv(decoded, none)).map(run => run.dance) == ["{name}", "{name}"]
+  expect records<CsvDance>(dances_csv(decoded, plain_site)).map(own => own.dance) == ["{name}"]
 
   map = geojson(decoded, plain_site)
   expect map.lines().size == 3
@@ -113,7 +108,7 @@ table Scale | points: Str {
 }
 
 // What each format prints for one file. `dances` and `runs` are the rows of csv and of runs.
-data Outputs { table: Text, dances: List<List<Text>>, geojson: Text, runs: List<List<Text>> }
+data Outputs { table: Text, dances: List<CsvDance>, geojson: Text, runs: List<CsvRun> }
 
 fn Outputs.new(
   samples: [Sample],
@@ -127,9 +122,9 @@ fn Outputs.new(
   site = Site { hive: filming.setup.hive, calibration: Calibration.read(scale.points), declination }
   Outputs {
     table: report.render(decoded, site.calibration, declination),
-    dances: records(dances_csv(decoded, site)),
+    dances: records<CsvDance>(dances_csv(decoded, site)),
     geojson: geojson(decoded, site),
-    runs: records(runs_csv(decoded, declination)),
+    runs: records<CsvRun>(runs_csv(decoded, declination)),
   }
 }
 
@@ -146,23 +141,22 @@ test "csv has the table's dances, figures and notes" (
 ) {
   outputs = Outputs(samples, filming, scale, declination)
   var figures = List<TableDance>(), explained = List<TableNote>()
-  for cells in outputs.dances {
-    [name, _, bearing, point, spread, duration, distance, rough, _, _, count, lines, _, noted] =
-      cells[..] else panic("a row has 14 cells")
-    if name.is_empty() { continue }
-    expect if distance.is_empty() { rough == "" } else { rough is "true" | "false" }
+  for row in outputs.dances {
+    if row.dance.is_empty() { continue }
+    expect if row.distance.is_empty() { row.rough == "" } else { row.rough is "true" | "false" }
+    mark = if row.rough == "true" { "~" } else { "" }
     figures.push(TableDance {
-      dance: name,
-      bearing: with_unit(bearing, "° {point}"),
-      spread: with_unit(spread, "°"),
-      duration: with_unit(duration, " s"),
-      distance: with_unit(if rough == "true" { "~{distance}" } else { distance }, " m"),
-      runs: count,
-      lines: with_unit(lines, ""),
+      dance: row.dance,
+      bearing: with_unit(row.bearing, "° {row.point}"),
+      spread: with_unit(row.spread, "°"),
+      duration: with_unit(row.duration, " s"),
+      distance: with_unit("{mark}{row.distance}", " m"),
+      runs: row.runs,
+      lines: with_unit(row.lines, ""),
     })
 
-    for note in noted.split_text("; ") {
-      if not note.is_empty() { explained.push(TableNote { dance: name, note }) }
+    for note in row.notes.split_text("; ") {
+      if not note.is_empty() { explained.push(TableNote { dance: row.dance, note }) }
     }
   }
 
@@ -177,26 +171,26 @@ test "runs has each run once, with its own figures and the table's verdict" (
   outputs = Outputs(samples, filming, :absent)
   rejected = rejections_in(outputs.table)
   expect outputs.runs.size == samples.size
-  for index, cells in outputs.runs {
-    [line, name, filmed, bearing, point, duration, verdict, problem] =
-      cells[..] else panic("a row has 8 cells")
-    expect line == "{index + 2}"
+  for index, run in outputs.runs {
+    expect run.line == "{index + 2}"
 
     sample = samples[index]
-    listed = rejected.first_where(row => row.line == line)
-    if verdict == "unreadable" {
-      expect listed
-        == TableRejection { line, dance: with_unit(name, ""), reason: "unreadable: {problem}" }
-      expect [filmed, bearing, point, duration].all(cell => cell.is_empty())
+    listed = rejected.first_where(row => row.line == run.line)
+    if run.verdict == "unreadable" {
+      reason = "unreadable: {run.problem}"
+      expect listed == TableRejection { line: run.line, dance: with_unit(run.dance, ""), reason }
+      expect [run.time, run.bearing, run.point, run.duration].all(cell => cell.is_empty())
       continue
     }
 
-    expect name == sample.dance.name and problem == ""
-    expect time.parse(filmed) == Moment.from_seconds(filming.start + sample.delay)
-    expect bearing.to_int() == sample.bearing(filming.truth) and duration == "0.{sample.tenths}0"
+    expect run.dance == sample.dance.name and run.problem == ""
+    expect time.parse(run.time) == Moment.from_seconds(filming.start + sample.delay)
+    expect run.bearing.to_int() == sample.bearing(filming.truth)
+    expect run.duration == "0.{sample.tenths}0"
     match listed {
-      some(row) => expect row.reason.starts_with("{verdict}: points {bearing}° {point},")
-      none => expect verdict == "accepted"
+      some(row) =>
+        expect row.reason.starts_with("{run.verdict}: points {run.bearing}° {run.point},")
+      none => expect run.verdict == "accepted"
     }
   }
 }
@@ -207,13 +201,13 @@ test "csv has each run once, with the dance and the verdict that runs gives it" 
 ) {
   outputs = Outputs(samples, filming, :absent)
   var listed = 0
-  for index, cells in outputs.dances {
-    own = outputs.runs.filter(run => run[1] == cells[0])
-    accepted = own.filter(run => run[6] == "accepted").map(run => run[0])
-    rejected = own.filter(run => run[6] != "accepted").map(run => "{run[0]}:{run[6]}")
-    expect cells[11] == accepted.join(" ") and cells[12] == rejected.join(" ")
-    expect cells[1] == (own.map(run => run[2]).filter(filmed => filmed != "").min() else "")
-    if cells[0].is_empty() {
+  for index, row in outputs.dances {
+    own = outputs.runs.filter(run => run.dance == row.dance)
+    accepted = own.filter(run => run.verdict == "accepted").map(run => run.line)
+    rejected = own.filter(run => run.verdict != "accepted").map(run => "{run.line}:{run.verdict}")
+    expect row.lines == accepted.join(" ") and row.rejected == rejected.join(" ")
+    expect row.start == (own.map(run => run.time).filter(filmed => filmed != "").min() else "")
+    if row.dance.is_empty() {
       expect index == outputs.dances.size - 1 and not own.is_empty()
     }
 
@@ -229,15 +223,15 @@ test "a goal comes from its row's printed bearing and distance" (
   scale: Scale,
   declination: Declination?,
 ) {
-  for cells in Outputs(samples, filming, scale, declination).dances {
-    if cells[2].to_int() is some(bearing)
-        and cells[6].to_float() is some(meters)
+  for row in Outputs(samples, filming, scale, declination).dances {
+    if row.bearing.to_int() is some(bearing)
+        and row.distance.to_float() is some(meters)
         and meters <= 1e5 {
       expected = goal.find(filming.setup.hive, bearing, declination, :calibrated(meters))
         else panic("it's within 100 km")
-      expect (cells[8], cells[9]) == ("{expected.latitude}", "{expected.longitude}")
+      expect (row.latitude, row.longitude) == ("{expected.latitude}", "{expected.longitude}")
     } else {
-      expect cells[8] == "" and cells[9] == ""
+      expect row.latitude == "" and row.longitude == ""
     }
   }
 }
@@ -253,6 +247,13 @@ fn as_cell(node: json.Node, separator: Str = " ") -> Text {
   }
 }
 
+// Returns a point's longitude and then its latitude, which is GeoJSON's order.
+fn coordinates(place: json.Node) -> (Text, Text) {
+  if place.value() is :null { return ("", "") }
+  pair = place.at("coordinates")
+  (as_cell(pair.item(0)), as_cell(pair.item(1)))
+}
+
 test "geojson has a feature for each row of csv, with the same values" (
   samples: List<Sample>,
   filming: Filming,
@@ -261,32 +262,41 @@ test "geojson has a feature for each row of csv, with the same values" (
 ) {
   outputs = Outputs(samples, filming, scale, declination)
   collection = json.parse(outputs.geojson)
-  var rows = List<List<Text>>()
+  bearing = if declination is none { "bearing" } else { "magnetic_bearing" }
+  var rows = List<CsvDance>()
   for feature in collection.at("features").items() {
-    var cells = List<Text>()
-    for member in feature.at("properties").entries() {
-      cells.push(as_cell(member.value, if member.name == "notes" { "; " } else { " " }))
-    }
+    properties = feature.at("properties")
+    expect properties.entries().map(member => "{member.name}").join(" ")
+      == "dance start {bearing} point spread duration distance rough runs lines rejected notes"
 
-    place = feature.at("geometry")
-    for axis in [0, 1] {
-      cells.insert(
-        8,
-        if place.value() is :null { "" } else { as_cell(place.at("coordinates").item(axis)) },
-      )
-    }
-
-    rows.push(cells)
+    (longitude, latitude) = coordinates(feature.at("geometry"))
+    rows.push(CsvDance {
+      dance: as_cell(properties.at("dance")),
+      start: as_cell(properties.at("start")),
+      bearing: as_cell(properties.at(bearing)),
+      point: as_cell(properties.at("point")),
+      spread: as_cell(properties.at("spread")),
+      duration: as_cell(properties.at("duration")),
+      distance: as_cell(properties.at("distance")),
+      rough: as_cell(properties.at("rough")),
+      latitude,
+      longitude,
+      runs: as_cell(properties.at("runs")),
+      lines: as_cell(properties.at("lines")),
+      rejected: as_cell(properties.at("rejected")),
+      notes: as_cell(properties.at("notes"), "; "),
+    })
   }
 
   expect rows == outputs.dances
   expect outputs.geojson.lines().size == rows.size + 2
 }
 
-// Returns the rows with nothing in these columns.
-fn blanked(rows: [List<Text>], columns: [Int]) -> List<List<Text>> {
-  rows.map(cells => List.filled_by(cells.size, at => if columns.has(at) { "" } else { cells[at] }))
+fn without_bearing_or_goal(row: CsvDance) -> CsvDance {
+  CsvDance { ..row, bearing: "", point: "", latitude: "", longitude: "" }
 }
+
+fn without_bearing(run: CsvRun) -> CsvRun { CsvRun { ..run, bearing: "", point: "" } }
 
 test "a declination changes only the bearings, their points and the goals" (
   samples: List<Sample>,
@@ -296,8 +306,8 @@ test "a declination changes only the bearings, their points and the goals" (
 ) {
   plain = Outputs(samples, filming, scale)
   magnetic = Outputs(samples, filming, scale, declination)
-  expect blanked(magnetic.dances, [2, 3, 8, 9]) == blanked(plain.dances, [2, 3, 8, 9])
-  expect blanked(magnetic.runs, [3, 4]) == blanked(plain.runs, [3, 4])
+  expect magnetic.dances.map(without_bearing_or_goal) == plain.dances.map(without_bearing_or_goal)
+  expect magnetic.runs.map(without_bearing) == plain.runs.map(without_bearing)
   expect magnetic.table.lines().last_items(2)
     == [plain.table.lines().last_items(1)[0], "Bearings are from magnetic north."]
 }
@@ -322,24 +332,22 @@ test "with a declination, each bearing is the one to set on a compass" (
 ) {
   outputs = Outputs(samples, filming, :absent, declination)
   rejected = rejections_in(outputs.table)
-  for index, cells in outputs.runs {
-    [line, _, _, bearing, point, _, verdict, _] = cells[..] else panic("a row has 8 cells")
-    if verdict == "unreadable" { continue }
+  for index, run in outputs.runs {
+    if run.verdict == "unreadable" { continue }
     own = samples[index].bearing(filming.truth) else panic("the run was read")
-    expect leads_along(bearing, point, declination, [own])
-    expect verdict == "accepted"
-      or rejected.any(
-        row => row.line == line and row.reason.contains(" points {bearing}° {point},")
-      )
+    expect leads_along(run.bearing, run.point, declination, [own])
+    points = " points {run.bearing}° {run.point},"
+    expect run.verdict == "accepted"
+      or rejected.any(row => row.line == run.line and row.reason.contains(points))
   }
 
-  for cells in outputs.dances {
-    lines = line_numbers(cells[11])
+  for row in outputs.dances {
+    lines = line_numbers(row.lines)
     accepted = lines.filter_map(line => samples[line - 2].bearing(filming.truth))
     expect if lines.size < 3 {
-      cells[2] == ""
+      row.bearing == ""
     } else {
-      leads_along(cells[2], cells[3], declination, accepted)
+      leads_along(row.bearing, row.point, declination, accepted)
     }
   }
 }

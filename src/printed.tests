@@ -1,4 +1,5 @@
-// Reads the printed report back, so that tests can know its cells by name.
+// Reads the table and the CSV exports back, so that tests can know their cells by name.
+import csv
 
 pub data TableDance {
   dance: Text,
@@ -41,6 +42,48 @@ pub fn rejections_in(printed: Str) -> List<TableRejection> {
     [line, dance, reason] = cells[..] else panic("a rejected run has 3 cells")
     TableRejection { line, dance, reason }
   })
+}
+
+// A row of --format csv.
+pub data CsvDance {
+  dance: Text,
+  start: Text,
+  bearing: Text,
+  point: Text,
+  spread: Text,
+  duration: Text,
+  distance: Text,
+  rough: Text,
+  latitude: Text,
+  longitude: Text,
+  runs: Text,
+  lines: Text,
+  rejected: Text,
+  notes: Text,
+}
+
+// A row of --format runs.
+pub data CsvRun {
+  line: Text,
+  dance: Text,
+  time: Text,
+  bearing: Text,
+  point: Text,
+  duration: Text,
+  verdict: Text,
+  problem: Text,
+}
+
+pub CsvDance is csv.Csv
+pub CsvRun is csv.Csv
+
+// Reads a magnetic bearing as `bearing` too. It fails if a row doesn't have a cell for each column.
+pub fn records<T: csv.Csv + Owned>(text: Str) -> List<T> {
+  var rows = csv.named_reader(text, ','), found = List<T>()
+  rows.rename_columns(name => name.trim_prefix("magnetic_"))
+  expect rows.names == csv.column_names<T>()
+  while rows.next() { found.push(rows.decode<T>()) }
+  found
 }
 
 // Reads a cell that lists a dance's lines.
