@@ -2,13 +2,14 @@
 import json
 import unicode
 import ./compass { Bearing }
-import ./fixtures { greenwich, header, noon }
+import ./fixtures { greenwich, header, measured, noon }
 import ./printed {
   CsvDance, CsvRun, TableDance, TableNote, TableRejection, dances_in, line_numbers, notes_in,
   records, rejections_in,
 }
 import ./reader
 import ./report
+import ./runs { Run }
 import ./samples { Filming, Sample }
 import ./stray_quotes { StrayQuoteError }
 
@@ -60,34 +61,62 @@ test "a dance's notes are joined in the table's order" {
       + "uneven durations: line 3 is over three times the median"
 }
 
-fn expect_name_back(name: Str) {
-  row = "\"{name.replace("\"", "\"\"")}\",{noon},0"
-  decoded = decode("{row},1\n{row},NaN")
+// `decoded` has one dance, with an accepted run and an unreadable one.
+fn expect_name_in_exports(decoded: Decoded, name: Str) {
   expect records<CsvRun>(runs_csv(decoded, none)).map(run => run.dance) == ["{name}", "{name}"]
-  expect records<CsvDance>(dances_csv(decoded, plain_site)).map(own => own.dance) == ["{name}"]
+  expect records<CsvDance>(dances_csv(decoded, plain_site)).map(row => row.dance) == ["{name}"]
 
   map = geojson(decoded, plain_site)
   expect map.lines().size == 3
   expect json.parse(map).at("features").item(0).at("properties").at("dance").text() == name
 }
 
-// A name is read without the spaces around it, and with its accents joined to their letters.
-test "any name comes back from every export" (text: Text) {
-  name = unicode.nfc(unicode.trim(text))
-  if name.is_blank() { return }
+// This goes around the reader, so that it can try a name that no file could hold.
+fn expect_name_back(name: Str) {
+  input = [
+    Run { line: 2, dance: name, reading: measured(0.0, 1.0) },
+    Run { line: 3, dance: name, reading: :unreadable(:bad_duration) },
+  ]
 
-  // One that looks like rows between stray quotes is refused, so it never reaches an export.
-  expect_name_back(name) catch StrayQuoteError(_) { expect name.has('\n') and name.has(',') }
+  expect_name_in_exports(dances.decode(input, greenwich), name)
+}
+
+fn expect_name_back_from_file(name: Str) {
+  row = "\"{name.replace("\"", "\"\"")}\",{noon},0"
+  expect_name_in_exports(decode("{row},1\n{row},NaN"), name)
+}
+
+// A name is read without the spaces around it, and with its accents joined to their letters.
+fn as_read(text: Str) -> Text { unicode.nfc(unicode.trim(text)) }
+
+test "any name comes back from every export" (text: Text) {
+  for name in [text, as_read(text)] {
+    if not name.is_empty() { expect_name_back(name) }
+  }
+}
+
+test "a name that the reader would take for swallowed rows comes back too" {
+  expect_name_back(each(",,,\na", ",\n,", "a,{noon},0,1\r\nb,{noon},0,1"))
+}
+
+test "a name in a file reaches every export, unless it has a comma and a line break and is refused" (
+  text: Text,
+) {
+  name = as_read(text)
+  if name.is_blank() { return }
+  expect_name_back_from_file(name) catch StrayQuoteError(_) {
+    expect name.has('\n') and name.has(',')
+  }
 }
 
 test "a name comes back with the characters that CSV, JSON or a terminal treats specially" {
   for code in List.filled_by(0xa1, index => index)
       + [0x2028, 0x2029, 0x202e, 0xfeff, 0xffff, 0x1f41d] {
     special = Char.of(u32(code)) else panic("that's a character")
-    expect_name_back("a{special}{special}b")
+    expect_name_back_from_file("a{special}{special}b")
   }
 
-  expect_name_back(
+  expect_name_back_from_file(
     each("\"", "\\", "null", "-", "=1+1", "\u{feff}a", "a\r\nb", "a\n\nb", "a,b\nc,d", "\\u0041")
   )
 }
