@@ -38,7 +38,8 @@
 - Broken quoting, a missing or repeated column, or text that isn't UTF-8 refuses the whole file. The
   message about quoting or a header gives the line that its row starts on.
 - In README.md's test of a cell that spans lines, a header among the lines isn't a row, but gives the
-  columns for the lines below it. A dance's name is tested as a remark is.
+  columns for the lines below it, and refuses the file if it repeats a name. A dance's name is tested
+  as a remark is.
 - A heading may span lines too. The file is refused if it starts and ends as ditto marks leave it, or
   if any line of its header then has a time, or an angle and a duration in their columns.
 - Cells are separated by commas, and any kind of space around a value is dropped. A space outside a

@@ -3,6 +3,7 @@ import json
 import unicode
 import ./compass { Bearing }
 import ./fixtures { greenwich, header, measured, noon }
+import ./headers { HeaderError }
 import ./printed {
   CsvDance, CsvRun, TableDance, TableNote, TableRejection, dances_in, line_numbers, notes_in,
   records, rejections_in,
@@ -96,17 +97,22 @@ test "any name comes back from every export" (text: Text) {
 }
 
 test "a name that the reader would take for swallowed rows comes back too" {
-  expect_name_back(each(",,,\na", ",\n,", "a,{noon},0,1\r\nb,{noon},0,1"))
+  expect_name_back(
+    each(",,,\na", "time,dance,time,angle,duration\na", ",\n,", "a,{noon},0,1\r\nb,{noon},0,1")
+  )
 }
 
-test "a name in a file reaches every export, unless it has a comma and a line break and is refused" (
-  text: Text,
-) {
+test "a name in a file reaches every export, unless it's taken for swallowed rows" (text: Text) {
   name = as_read(text)
   if name.is_blank() { return }
-  expect_name_back_from_file(name) catch StrayQuoteError(_) {
-    expect name.has('\n') and name.has(',')
+
+  var is_refused = false
+  expect_name_back_from_file(name) catch e {
+    if e is not StrayQuoteError(_) | HeaderError { problem: :repeated_column(_), .. } { fail e }
+    is_refused = true
   }
+
+  expect not is_refused or (name.has('\n') and name.has(','))
 }
 
 test "a name comes back with the characters that CSV, JSON or a terminal treats specially" {

@@ -1,5 +1,6 @@
 import random
 import ./fixtures { header, measured, noon }
+import ./headers { HeaderError }
 import ./reader { parse }
 import ./runs { Run }
 import ./sheets {
@@ -31,6 +32,13 @@ test "two ditto marks can't hide rows that are short, or that have nothing else 
 
 test "a name that can't be told from a swallowed row is refused too" {
   expect parse("{header}\",,,\na\",{noon},0,1") fails StrayQuoteError { line: 2 }
+}
+
+test "a header among a quoted cell's lines refuses the file if it repeats a name" {
+  expect parse("{header}\"time,dance,time,angle,duration\na\",{noon},0,1") fails HeaderError {
+    line: 2,
+    problem: :repeated_column(:time),
+  }
 }
 
 test "a stray quote in the header can't take in the first run" {
