@@ -11,18 +11,22 @@ fn readme_between(start: Str, end: Str) -> Text {
 }
 
 test "README.md's example prints what it says" with scenarios {
-  arguments = readme_between("tmp/main ", "\nprints\n").replace("\\\n", "").words().list().join(" ")
-  stdout = readme_between("\nprints\n", "\nBearings are") + "\n"
+  arguments = readme_between("tmp/main ", "That prints this report.")
+    .replace("\\\n", "")
+    .words()
+    .list()
+    .join(" ")
+  stdout = readme_between("That prints this report.", "\nBearings are") + "\n"
   with_tool(() => { expect run_command(arguments) == CommandResult { stdout } })
 }
 
 test "README.md's commands for a map and its exports print what it says" with scenarios {
-  command = readme_between("## Making a map", " > dances.geojson").trim_prefix("tmp/main ")
+  command = readme_between("a map program can open.", " > dances.geojson").trim_prefix("tmp/main ")
   arguments = command.replace("\\\n", "").words().list().join(" ")
   with_tool(() => {
     expect run_command(arguments).stdout.count(`"Point"`) == 2
     expect run_command("{arguments} --format csv").stdout
-      == readme_between("For the example, that's", "| Column") + "\n"
+      == readme_between("For the example, it prints this.", "| Column") + "\n"
     expect run_command("{arguments} --format runs").stdout
       .starts_with(readme_between("every run, in order of line:", "The bearing is"))
   })
