@@ -34,6 +34,17 @@ test "a name that can't be told from a swallowed row is refused too" {
   expect parse("{header}\",,,\na\",{noon},0,1") fails StrayQuoteError { line: 2 }
 }
 
+test "a line with a run's values is a row, even if it doesn't have a cell for each column" {
+  values = each("{noon},,", ",0,1")
+  expect parse("{header}a,{noon},0,\"1\nb,{values},x\"") fails StrayQuoteError { line: 2 }
+}
+
+test "a header among a quoted cell's lines isn't a row, but gives the columns below it" {
+  start = "dance,time,angle,duration,remark\na,{noon},0,1,\"faint\nduration,angle,time,dance"
+  expect parse("{start}\"") == [Run { line: 2, dance: "a", reading: measured(0.0, 1.0) }]
+  expect parse("{start}\n1,0,{noon},b\"") fails StrayQuoteError { line: 2 }
+}
+
 test "a header among a quoted cell's lines refuses the file if it repeats a name" {
   expect parse("{header}\"time,dance,time,angle,duration\na\",{noon},0,1") fails HeaderError {
     line: 2,
